@@ -1,0 +1,22 @@
+# Notes
+
+## Open questions
+- **What should a pupil who presses nothing hear?** The button that is down is the toy's only
+  memory, so doing nothing is the same as pressing it again, and can earn a "Well done". A quiz
+  that minds can keep one button for "I don't know", and ask for it before each question.
+- **May one branch have an answer pause of its own?** We took "no spoken passage overlaps an answer
+  pause" to cover all four tracks, since a press can land on any of them. So a second try after a
+  hint is a pause for everybody, and its replies depend only on the button that is down then.
+- **What is the lamp for?** We light it during answer pauses. A real toy could drive it from an
+  inaudible tone, recorded wherever the cue sheet has a pause.
+- **How good is the mechanism?** We guessed that a change of track mutes the speaker for 0.1 s, and
+  that a motor runs at most 5% fast. A quiz can set both.
+
+## Rules that must always hold
+1. Whichever button I press during an answer pause, even at its last moment, I hear the whole reply
+   that was written for that button.
+2. All four tracks reach each question at exactly the same position.
+3. Nobody speaks, on any track, during an answer pause.
+4. I get all the thinking time that the author wrote, even on a toy that runs fast.
+5. Every passage is on each track that it was written for, whole and in the written order.
+6. No tape that keeps these rules is shorter.
