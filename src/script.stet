@@ -1,0 +1,113 @@
+// A quiz as its author wrote it: a list of passages and pauses, with no positions yet.
+import ./mechanism { Tolerance, Track }
+import ./millis { Millis }
+
+// Says, for each of A to D, whether a passage was written for that button.
+pub type Buttons = [Bool; 4]
+
+pub type Kind = say | ask | pause | reply(Buttons) | hint(Buttons)
+
+pub data Step { kind: Kind, length: Millis, words: Text = "", line: Int = 0 } where length > 0
+
+pub fn Step.is_on(self, track: Track) -> Bool {
+  match @kind {
+    :say | :ask | :pause => true
+    :reply(buttons) | :hint(buttons) => buttons[Int(track)]
+  }
+}
+
+pub fn Step.is_response(self) -> Bool { @kind is :reply(_) | :hint(_) }
+
+// Step `next` is the first on `track` after step `at`.
+pub spec fn is_next_on(steps: [Step], track: Track, at: Int, next: Int) -> Bool {
+  0 <= at < next < steps.size
+    and steps[next].is_on(track)
+    and every between in at + 1..next { not steps[between].is_on(track) }
+}
+
+pub spec fn is_answered(steps: [Step], pause: Int, track: Track) -> Bool {
+  any next in 0..steps.size {
+    is_next_on(steps, track, pause, next) and steps[next].is_response()
+  }
+}
+
+pub type Script { pub readonly steps: List<Step>, pub readonly tolerance: Tolerance }
+  // After a pause, the next thing on each track is a reply or a hint that was written for it.
+  claim every at, step in @steps {
+    every track: Track {
+      if step.kind is :pause { is_answered(@steps, at, track) }
+    }
+  }
+
+pub type Flaw =
+  | no_questions
+  | pause_before_question
+  | question_without_pause
+  | response_before_pause
+  | unanswered(Track)
+
+pub data Flawed { flaw: Flaw, line: Int? }
+
+pub fn Script.new(take steps: List<Step>, tolerance: Tolerance = Tolerance {}) -> Script {
+  claim if succeeds { result.steps == old steps and result.tolerance == tolerance }
+
+  check_order(steps)
+  check_answers(steps)
+  Script { steps, tolerance }
+}
+
+fn check_order(steps: [Step]) {
+  var has_question = false
+  var open_question: Int? = none  // the line of a question that hasn't had its pause yet
+  for step in steps {
+    match step.kind {
+      :say => {}
+      :ask => {
+        if open_question is not none { break }
+        has_question = true
+        open_question = step.line
+      }
+      :pause => {
+        if not has_question {
+          fail Flawed { flaw: :pause_before_question, line: step.line }
+        }
+
+        open_question = none
+      }
+      :reply(_) | :hint(_) => if not has_question or open_question is not none {
+        fail Flawed { flaw: :response_before_pause, line: step.line }
+      }
+    }
+  }
+
+  if open_question is some(line) { fail Flawed { flaw: :question_without_pause, line } }
+  if not has_question { fail Flawed { flaw: :no_questions, line: none } }
+}
+
+fn check_answers(steps: [Step]) {
+  claim succeeds == every at, step in steps {
+    every track: Track {
+      if step.kind is :pause { is_answered(steps, at, track) }
+    }
+  }
+
+  for at, step in steps {
+    if step.kind is not :pause { continue }
+    for track in Track.all {
+      if not has_answer(steps, at, track) {
+        fail Flawed { flaw: :unanswered(track), line: step.line }
+      }
+    }
+  }
+}
+
+// The search stops at the next pause at the latest, so checking a whole script takes linear time.
+fn has_answer(steps: [Step], pause: Size, track: Track) -> Bool {
+  claim result == is_answered(steps, pause, track)
+
+  for next in pause + 1..steps.size {
+    if steps[next].is_on(track) { return steps[next].is_response() }
+  }
+
+  false
+}
