@@ -1,0 +1,74 @@
+const every_kind_of_line = """
+  # A comment
+  switch 0.2
+  fastest 110%
+
+  say 1 Karibu, watoto!
+  ask 2.5 What is 7 × 8?
+  pause 5
+    reply B\t1.25  Yes, #1!
+    hint DCA 1:00 Count in sevens.
+  """
+
+fn mistake_in(text: Str) -> Text {
+  _ = parse(text) catch e { return "{e.line else 0}: {e.message}" }
+  "no mistake"
+}
+
+test "reads every kind of line, with either line ending" {
+  quiz = parse(every_kind_of_line.replace("\n", each("\n", "\r\n")))
+  expect quiz.tolerance == Tolerance { switch_time: 200, fastest: 110 }
+  expect quiz.steps == [
+    Step { kind: :say, length: 1000, words: "Karibu, watoto!", line: 5 },
+    Step { kind: :ask, length: 2500, words: "What is 7 × 8?", line: 6 },
+    Step { kind: :pause, length: 5000, line: 7 },
+    Step { kind: :reply([false, true, false, false]), length: 1250, words: "Yes, #1!", line: 8 },
+    Step {
+      kind: :hint([true, false, true, true]),
+      length: 60_000,
+      words: "Count in sevens.",
+      line: 9,
+    },
+  ]
+}
+
+test "names the mistake in a line" {
+  expect mistake_in("\nsing 1 La")
+    == `2: expected say, ask, pause, reply, hint, switch or fastest, but found "sing"`
+  expect mistake_in("say Hello")
+    == `1: expected a time such as 2.5 or 1:30.125, up to 31 years, but found "Hello"`
+  expect mistake_in("say 0 Hello") == "1: a length can't be zero"
+  expect mistake_in("say 1") == "1: expected the words to speak, but the line ended"
+  expect mistake_in("pause 1 Think") == `1: expected the end of the line, but found "Think"`
+  expect mistake_in("say 1 \u{1b}[2J") == "1: the line has a control character"
+  expect mistake_in("hint") == "1: expected buttons such as B or ACD, but the line ended"
+}
+
+test "refuses buttons that are unknown or repeated" {
+  word = each("E", "AA", "AE", "a", "1")
+  expect mistake_in("reply {word} 1 No")
+    == "1: expected buttons such as B or ACD, but found \"{word}\""
+}
+
+test "refuses bad settings" {
+  expect mistake_in("fastest 105") == `1: expected a speed from 1% to 1000%, but found "105"`
+  expect mistake_in("fastest 99%") == "1: the fastest motor can't be below 100%"
+  expect mistake_in("say 1 Hi\nswitch 1")
+    == `2: "switch" applies to the whole tape, so it has to be at the top`
+}
+
+test "explains a flaw in the conversation" {
+  expect mistake_in("") == "0: the quiz has no questions"
+  expect mistake_in("pause 1") == "1: a pause needs a question before it"
+  expect mistake_in("ask 1 Why?") == "1: this question has no answer pause"
+  expect mistake_in("hint A 1 No") == "1: a reply or a hint has to come after its question's pause"
+  expect mistake_in("ask 1 Why?\npause 1\nreply ABD 1 No")
+    == "2: button C needs a reply or a hint straight after this pause"
+}
+
+test "a damaged quiz never causes a panic" (position: u16, new_byte: u8?) {
+  var damaged = copy every_kind_of_line.bytes
+  index = Int(position) % damaged.size
+  if new_byte is some(byte) { damaged[index] = byte } else { damaged.truncate(index) }
+  _ = mistake_in(damaged.utf8_lossy())
+}
