@@ -1,0 +1,113 @@
+// Lays a script out on four parallel tracks.
+//
+// Each copy of a step is an interval on one track. The scheduler starts every interval as soon as
+// its track is free, and waits for the other tracks only at a question or a pause. So the copies of
+// a shared passage needn't line up, and a track with a short reply gets ahead for its long hint.
+import ./mechanism { Tolerance, Track }
+import ./millis { Millis }
+import ./script { Script, Step }
+
+// A position on each of tracks A to D.
+pub type Positions = [Millis; 4]
+
+// `starts` has a row for each step. A step takes no room on a track that it isn't written for, but
+// it still has a position there, which keeps each track's column sorted.
+pub type Tape {
+  pub readonly script: Script,
+  pub readonly starts: List<Positions>,
+  pub readonly length: Millis,
+}
+  claim @starts.size == @script.steps.size
+  claim is_lined_up(@script, @starts)
+  claim is_in_order(@script, @starts)
+  claim ends_by(@script, @starts, [@length; 4])
+
+// Each question and each pause starts at one position on all four tracks.
+spec fn is_lined_up(script: Script, starts: [Positions]) -> Bool {
+  every at, start in starts {
+    if script.steps[at].kind is :ask | :pause { start[0] == start[1] == start[2] == start[3] }
+  }
+}
+
+// On each track, a step is over before any later one starts.
+spec fn is_in_order(script: Script, starts: [Positions]) -> Bool {
+  every later in 0..starts.size {
+    every at in 0..later {
+      every track: Track {
+        end_of(script, starts, at, track) <= starts[later][Int(track)]
+      }
+    }
+  }
+}
+
+spec fn ends_by(script: Script, starts: [Positions], limit: Positions) -> Bool {
+  every at in 0..starts.size {
+    every track: Track { end_of(script, starts, at, track) <= limit[Int(track)] }
+  }
+}
+
+spec fn end_of(script: Script, starts: [Positions], at: Int, track: Track) -> Int {
+  step = script.steps[at]
+  starts[at][Int(track)] + if step.is_on(track) { room_for(step, script.tolerance) } else { 0 }
+}
+
+// A pause is stretched to last its written time on the fastest motor. After it comes a guard gap,
+// in which a button that was pressed at the last moment can finish switching.
+pub fn room_for(step: Step, tolerance: Tolerance) -> Int {
+  if step.kind is not :pause { return step.length }
+  tolerance.tape_for(step.length) + tolerance.tape_for(tolerance.switch_time)
+}
+
+// The step on this line would end beyond the largest position.
+pub data TooLong { line: Int }
+
+pub fn lay_out(take script: Script) -> Tape {
+  claim if succeeds { result.script == old script }
+
+  // If any tape can hold this script then one is found, and no other is shorter.
+  claim every rival: Tape {
+    if rival.script == old script { succeeds and result.length <= rival.length }
+  }
+
+  var starts = List<Positions>()
+  starts.reserve(script.steps.size)
+  var free: Positions = [0; 4]
+  for at, step in script.steps {
+    invariant starts.size == at
+    invariant is_lined_up(script, starts) and is_in_order(script, starts)
+    invariant ends_by(script, starts, free)
+    invariant every rival: Tape {
+      if rival.script == script { rival.is_no_earlier(at, free) }
+    }
+
+    start: Positions = if step.kind is :ask | :pause { [latest(free); 4] } else { free }
+    free = positions_after(step, start, script.tolerance)
+    starts.push(start)
+  }
+
+  Tape { script, starts, length: latest(free) }
+}
+
+// On no track does this tape come to step `at`, or after the last step to its end, before `free`.
+spec fn Tape.is_no_earlier(self, at: Int, free: Positions) -> Bool {
+  every track: Track {
+    free[Int(track)] <= if at < @starts.size { @starts[at][Int(track)] } else { @length }
+  }
+}
+
+fn latest(positions: Positions) -> Millis {
+  max(max(positions[0], positions[1]), max(positions[2], positions[3]))
+}
+
+fn positions_after(step: Step, start: Positions, tolerance: Tolerance) -> Positions {
+  room = room_for(step, tolerance)
+  var end = start
+  for track in Track.all {
+    if not step.is_on(track) { continue }
+    end[Int(track)] = Millis.of(start[Int(track)] + room) else fail TooLong { line: step.line }
+  }
+
+  end
+}
+
+pub fn Tape.start(self, at: Int, track: Track) -> Millis { @starts[at][Int(track)] }
