@@ -111,3 +111,19 @@ fn positions_after(step: Step, start: Positions, tolerance: Tolerance) -> Positi
 }
 
 pub fn Tape.start(self, at: Int, track: Track) -> Millis { @starts[at][Int(track)] }
+
+// Returns where a passage ends, or where a pause does, before its guard gap.
+pub fn Tape.end(self, at: Int, track: Track) -> Millis {
+  step = @script.steps[at]
+  if step.kind is :pause {
+    return @start(at, track) + @script.tolerance.tape_for(step.length)
+  }
+
+  @start(at, track) + if step.is_on(track) { step.length } else { 0 }
+}
+
+pub proof fn Tape.keeps_order(self, at: Int, later: Int, track: Track) {
+  require 0 <= at < later < @starts.size
+
+  claim end_of(@script, @starts, at, track) <= @start(later, track)
+}
