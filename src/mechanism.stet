@@ -44,3 +44,7 @@ pub fn Tolerance.tape_for(self, duration: Millis) -> Int {
 
   (duration * @fastest).ceil_div(100)
 }
+
+// Returns the silence that has to follow a pause, so that a button which is pressed at its last
+// moment has switched before the reply starts.
+pub fn Tolerance.guard_gap(self) -> Int { @tape_for(@switch_time) }

@@ -18,6 +18,16 @@ pub fn Step.is_on(self, track: Track) -> Bool {
 
 pub fn Step.is_response(self) -> Bool { @kind is :reply(_) | :hint(_) }
 
+table keyword(kind: Kind) -> Str {
+  :say      => "say"
+  :ask      => "ask"
+  :pause    => "pause"
+  :reply(_) => "reply"
+  :hint(_)  => "hint"
+}
+
+pub fn Step.caption(self) -> Text { "{keyword(@kind).pad_end(5)} {@words}" }
+
 // Step `next` is the first on `track` after step `at`.
 pub spec fn is_next_on(steps: [Step], track: Track, at: Int, next: Int) -> Bool {
   0 <= at < next < steps.size

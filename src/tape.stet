@@ -51,11 +51,10 @@ spec fn end_of(script: Script, starts: [Positions], at: Int, track: Track) -> In
   starts[at][Int(track)] + if step.is_on(track) { room_for(step, script.tolerance) } else { 0 }
 }
 
-// A pause is stretched to last its written time on the fastest motor. After it comes a guard gap,
-// in which a button that was pressed at the last moment can finish switching.
+// A pause is stretched to last its written time on the fastest motor.
 pub fn room_for(step: Step, tolerance: Tolerance) -> Int {
   if step.kind is not :pause { return step.length }
-  tolerance.tape_for(step.length) + tolerance.tape_for(tolerance.switch_time)
+  tolerance.tape_for(step.length) + tolerance.guard_gap()
 }
 
 // The step on this line would end beyond the largest position.
