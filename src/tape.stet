@@ -113,6 +113,10 @@ pub fn Tape.start(self, at: Int, track: Track) -> Millis { @starts[at][Int(track
 
 // Returns where a passage ends, or where a pause does, before its guard gap.
 pub fn Tape.end(self, at: Int, track: Track) -> Millis {
+  require 0 <= at < @starts.size
+  claim never panics
+  claim @start(at, track) <= result <= @length
+
   step = @script.steps[at]
   if step.kind is :pause {
     return @start(at, track) + @script.tolerance.tape_for(step.length)

@@ -1,0 +1,90 @@
+import ./mechanism { Speed, Tolerance }
+import ./samples { Sketch, ask, pause, reply }
+import ./script { Script, Step }
+import ./tape { lay_out }
+
+// The pause is from 1000 to 3000, and the replies start at 3100.
+fn one_question() -> Tape {
+  steps: List<Step> = [ask(1000), pause(2000), reply("B", 500), reply("ACD", 900)]
+  lay_out(Script(steps, Tolerance { switch_time: 100, fastest: 100 }))
+}
+
+fn replies_heard(presses: [(Millis, Track)]) -> List<Heard> {
+  heard = play(one_question(), Motor {}, presses.map(((time, track)) => Press { time, track }))
+  heard.filter(part => part.step > 0)
+}
+
+test "a press at either end of the pause gets its whole reply" {
+  expect replies_heard([(each(1000, 2999), :b)])
+    == [Heard { step: 2, track: :b, from: 3100, to: 3600 }]
+}
+
+test "the last button pressed is the one that counts" {
+  expect replies_heard([(1500, :b), (each(1500, 1550, 2500), :d)])
+    == [Heard { step: 3, track: :d, from: 3100, to: 4000 }]
+}
+
+test "doing nothing, or pressing the button that is down, keeps the track" {
+  expect replies_heard([]) == [Heard { step: 3, track: :a, from: 3100, to: 4000 }]
+  expect replies_heard([(3200, :a)]) == replies_heard([])
+}
+
+test "a late press cuts one reply off, and joins another" {
+  expect replies_heard([(3200, :b)]) == [
+    Heard { step: 3, track: :a, from: 3100, to: 3200 },
+    Heard { step: 2, track: :b, from: 3300, to: 3600 },
+  ]
+}
+
+// Runs the toy a millisecond at a time, and returns the position, track and step of each sound.
+fn tick_by_tick(tape: Tape, speed: Int, presses: [Press]) -> List<(Int, Track, Int)> {
+  var sounds = List<(Int, Track, Int)>()
+  var down = Track.a, mute_for = 0, hundredths = 0, position = 0, time = 0
+  while position < tape.length {
+    for press in presses {
+      if press.time == time and press.track != down {
+        down = press.track
+        mute_for = tape.script.tolerance.switch_time
+      }
+    }
+
+    hundredths += speed
+    while hundredths >= 100 {
+      for at, step in tape.script.steps {
+        offset = position - tape.starts[at][Int(down)]
+        is_playing = step.kind is not :pause and step.is_on(down) and 0 <= offset < step.length
+        if is_playing and mute_for == 0 { sounds.push((position, down, at)) }
+      }
+
+      hundredths -= 100
+      position += 1
+    }
+
+    if mute_for > 0 { mute_for -= 1 }
+    time += 1
+  }
+
+  sounds
+}
+
+type Gap = Int where 0 <= it <= 25
+type NearNormal = Speed where 40 <= it <= 250
+
+test "agrees with a toy that is run tick by tick" (
+  sketch: Sketch,
+  speed: NearNormal,
+  gaps: List<(Gap, Track)>,
+) {
+  var presses = List<Press>()
+  for (gap, track) in gaps {
+    presses.push(Press { time: (presses.last()?.time else 0) + gap, track })
+  }
+
+  tape = lay_out(sketch.script())
+  var sounds = List<(Int, Track, Int)>()
+  for part in play(tape, Motor { speed }, presses) {
+    for position in part.from..part.to { sounds.push((position, part.track, part.step)) }
+  }
+
+  expect sounds == tick_by_tick(tape, speed, presses)
+}
