@@ -1,6 +1,39 @@
 // The rules in NOTES.md, stated from the pupil's side. Nothing here runs.
 import ./mechanism { Motor, Track }
+import ./script { is_next_on }
 import ./tape { Tape }
+import ./toy { Presses }
+
+// `reply` is whatever follows the pause on the chosen track. Script claims that something does.
+pub proof fn a_press_in_a_pause_gets_its_whole_reply(
+  tape: Tape,
+  motor: Motor,
+  presses: Presses,
+  press: Size,
+  button: Track,
+  pause: Size,
+  reply: Size,
+) {
+  require motor.speed <= tape.script.tolerance.fastest
+  require tape.script.steps.get(pause) is some(step) and step.kind is :pause
+  require is_next_on(tape.script.steps, button, pause, reply)
+
+  // The pupil presses while the lamp is lit, and then leaves the buttons alone to listen.
+  require press < presses.size and presses[press].track == button
+  require motor.time_at(tape.start(pause, button)) <= presses[press].time
+  require presses[press].time < motor.time_at(tape.end(pause, button))
+  require every later in press + 1..presses.size {
+    presses[later].time >= motor.time_at(tape.end(reply, button))
+  }
+
+  claim tape.script.steps[reply].kind is :reply(buttons) | :hint(buttons) and buttons[Int(button)]
+  claim any part in toy.play(tape, motor, presses) {
+    part.step == reply and part.to - part.from == tape.script.steps[reply].length
+  }
+
+  tape.keeps_order(pause, reply, button)
+  prove toy.is_held_through(tape, motor, presses, press, reply)
+}
 
 pub proof fn tracks_reach_a_question_together(
   tape: Tape,
