@@ -46,6 +46,14 @@ pub fn Line.word(edit self) -> Str {
   word
 }
 
+// Reads the next word only if it's `wanted`.
+pub fn Line.skip_word(edit self, wanted: Str) -> Bool {
+  before = @rest
+  if @word() == wanted { return true }
+  @rest = before
+  false
+}
+
 // Reads all that is left, which can't be empty.
 pub fn Line.remainder(edit self, wanted: Str) -> Str {
   if @rest.is_empty() { fail @expected(wanted, "") }

@@ -130,3 +130,17 @@ pub proof fn Tape.keeps_order(self, at: Int, later: Int, track: Track) {
 
   claim end_of(@script, @starts, at, track) <= @start(later, track)
 }
+
+pub data Pause { from: Millis, to: Millis }
+
+// Returns the answer pauses in order. These are the positions at which the lamp is lit.
+pub fn Tape.pauses(self) -> List<Pause> {
+  var pauses = List<Pause>()
+  for at, step in @script.steps {
+    if step.kind is :pause {
+      pauses.push(Pause { from: @start(at, :a), to: @end(at, :a) })
+    }
+  }
+
+  pauses
+}
