@@ -3,13 +3,16 @@ import cli
 import io
 import system
 import ./cue_sheet
+import ./pupils_file
 import ./quiz_file
 import ./source { Mistake }
 import ./tape { Tape, lay_out }
+import ./transcript
 
-// Lays out a quiz on a four-track tape.
+// Lays out a quiz on a four-track tape, and plays it to scripted pupils.
 type Command =
-  | cues(quiz: cli.File)  // list what to record on each track
+  | cues(quiz: cli.File)                    // list what to record on each track
+  | play(quiz: cli.File, pupils: cli.File)  // print what each pupil hears
 
 Command is cli.Cli
 
@@ -33,23 +36,27 @@ fn compile(quiz: Str) -> Tape {
   }
 }
 
-fn run(command: Command) -> Text {
+// Nothing is printed until every file has been read and accepted.
+fn run(command: Command, print: fn([u8]) fails io.Error) {
   match command {
-    :cues(quiz) => cue_sheet.write(load(quiz, compile))
+    :cues(quiz) => print(cue_sheet.write(load(quiz, compile)))
+    :play(quiz, pupils) => {
+      tape = load(quiz, compile)
+      for index, pupil in load(pupils, text => pupils_file.parse(text, tape.pauses())) {
+        if index > 0 { print("\n") }
+        print(transcript.write(tape, pupil))
+      }
+    }
   }
 }
 
 fn main() -> u8 {
   command = cli.read<Command>("quiztape") catch e { return cli.report(e) }
-  output = run(command) catch failure {
+  io.with_stdout(print => run(command, print)) catch failure {
     return match failure {
       Refused(refused) => io.report(1, "quiztape: {system.unquoted_line(refused.message())}")
       io.Error(e) => io.report(2, "quiztape: {e}")
     }
-  }
-
-  io.with_stdout(add => add(output)) catch e {
-    return io.report(3, "quiztape: the output is incomplete: {e}")
   }
 
   0

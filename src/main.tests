@@ -33,6 +33,45 @@ test "cues lists each track" with scenarios {
   })
 }
 
+test "play prints what each pupil hears" with scenarios {
+  with_tool(() => {
+    write_file(
+      "class",
+      "pupil Amina\nmotor 50%\npress B 1 after lamp 1\npupil Juma\npress B at 7.5",
+    )
+    expected = """
+      Amina, with the motor at 50%
+        0:00.000  [A] ask   Two and two?
+        0:06.000      lamp 1 lights
+        0:07.000      presses B
+        0:14.000      lamp goes out
+        0:14.200  [B] reply Yes.
+        0:16.200  [B] say   Bye.
+        0:21.200      motor stops
+
+      Juma, with the motor at 100%
+        0:00.000  [A] ask   Two and two?
+        0:03.000      lamp 1 lights
+        0:07.000      lamp goes out
+        0:07.100  [A] reply No, four. (without the last 2.1 s)
+        0:07.500      presses B
+        0:07.600  [B] reply Yes. (without the first 0.5 s)
+        0:08.100  [B] say   Bye.
+        0:10.600      motor stops
+
+      """
+    expect run_command("play quiz class") == CommandResult { stdout: expected }
+  })
+}
+
+test "a motor that is faster than the quiz allows for can clip a reply" with scenarios {
+  with_tool(() => {
+    write_file("class", "pupil P\nmotor 200%\npress B 1.999 after lamp 1\npress C at 4")
+    expect run_command("play quiz class").stdout
+      .contains("[B] reply Yes. (without the first 0.098 s and the last 0.1 s)\n")
+  })
+}
+
 fn refusal(message: Str) -> CommandResult {
   CommandResult { exit_code: 1, stderr: "quiztape: {message}\n" }
 }
@@ -45,6 +84,14 @@ test "a mistake in a quiz is reported with its place" with scenarios {
     expect run_command("cues bad") == refusal("bad: the quiz has no questions")
     write_file("bad", "{quiz}\nsay 1000000000 On and on.")
     expect run_command("cues bad") == refusal("bad:7: the tape would play for more than 31 years")
+  })
+}
+
+test "a mistake in a later pupil leaves no partial output" with scenarios {
+  with_tool(() => {
+    write_file("class", "pupil Amina\npupil Juma\npress A 1 after lamp 2")
+    expect run_command("play quiz class")
+      == refusal(`class:3: expected a lamp from 1 to 1, but found "2"`)
   })
 }
 

@@ -8,6 +8,10 @@ printf 'ask 3 Two and two?\npause 4\nreply B 1 Yes.\n' > unfinished
 "$PROGRAM" cues quiz > out
 grep -qxF '  0:07.305  0:08.305  reply Yes.' out
 
+printf 'pupil Amina\npress B 1 after lamp 1\n' > pupils
+"$PROGRAM" play quiz pupils > out
+grep -qxF '  0:07.305  [B] reply Yes.' out
+
 code=0
 "$PROGRAM" cues unfinished > out 2> err || code=$?
 test "$code" = 1

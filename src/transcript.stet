@@ -1,0 +1,78 @@
+// Prints what one pupil hears, sees and does.
+import ./mechanism { Motor, Track }
+import ./millis { Millis, clock, seconds }
+import ./pupils_file { Pupil }
+import ./tape { Tape }
+import ./toy { Heard }
+
+type Happening = lamp_on(number: Int) | lamp_off | motor_stops | press(Track) | sound(Heard)
+
+// Orders the things that happen at the same position.
+table rank(happening: Happening) -> Int {
+  :lamp_on(_) or :lamp_off or :motor_stops => 0
+  :press(_)                                => 1
+  :sound(_)                                => 2
+}
+
+data Event { position: Int, time: Int, happening: Happening }
+
+pub fn write(tape: Tape, pupil: Pupil) -> Text {
+  var transcript = "{pupil.name}, with the motor at {pupil.motor.speed}%\n", now = 0
+  for event in events(tape, pupil) {
+    // A slow motor stays at one position for a while, so a press can start a sound partway through.
+    now = max(now, event.time)
+    transcript.add("{clock(now).pad_start(10)}  {describe(tape, event.happening)}\n")
+  }
+
+  transcript
+}
+
+fn events(tape: Tape, pupil: Pupil) -> List<Event> {
+  motor = pupil.motor
+  var all = List<Event>()
+  for index, pause in tape.pauses() {
+    all.push(on_reaching(motor, pause.from, :lamp_on(index + 1)))
+    all.push(on_reaching(motor, pause.to, :lamp_off))
+  }
+
+  for heard in toy.play(tape, motor, pupil.presses) {
+    all.push(on_reaching(motor, heard.from, :sound(heard)))
+  }
+
+  for press in pupil.presses {
+    position = motor.position_at(press.time)
+    all.push(Event { position, time: press.time, happening: :press(press.track) })
+  }
+
+  all.push(on_reaching(motor, tape.length, :motor_stops))
+  all.sort_by(event => (event.position, rank(event.happening)))
+  all
+}
+
+fn on_reaching(motor: Motor, position: Millis, happening: Happening) -> Event {
+  Event { position, time: motor.time_at(position), happening }
+}
+
+fn describe(tape: Tape, happening: Happening) -> Text {
+  match happening {
+    :lamp_on(number) => "    lamp {number} lights"
+    :lamp_off => "    lamp goes out"
+    :motor_stops => "    motor stops"
+    :press(track) => "    presses {track.letter}"
+    :sound(heard) => {
+      caption = tape.script.steps[heard.step].caption()
+      "[{heard.track.letter}] {caption}{missed_part(tape, heard)}"
+    }
+  }
+}
+
+fn missed_part(tape: Tape, heard: Heard) -> Text {
+  before = heard.from - tape.start(heard.step, heard.track)
+  after = tape.end(heard.step, heard.track) - heard.to
+  match (before, after) {
+    (0, 0) => ""
+    (_, 0) => " (without the first {seconds(before)})"
+    (0, _) => " (without the last {seconds(after)})"
+    else => " (without the first {seconds(before)} and the last {seconds(after)})"
+  }
+}
