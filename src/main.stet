@@ -7,11 +7,13 @@ import ./pupils_file
 import ./quiz_file
 import ./source { Mistake }
 import ./tape { Tape, lay_out }
+import ./track_map
 import ./transcript
 
 // Lays out a quiz on a four-track tape, and plays it to scripted pupils.
 type Command =
   | cues(quiz: cli.File)                    // list what to record on each track
+  | map(quiz: cli.File)                     // draw the tracks side by side
   | play(quiz: cli.File, pupils: cli.File)  // print what each pupil hears
 
 Command is cli.Cli
@@ -40,6 +42,7 @@ fn compile(quiz: Str) -> Tape {
 fn run(command: Command, print: fn([u8]) fails io.Error) {
   match command {
     :cues(quiz) => print(cue_sheet.write(load(quiz, compile)))
+    :map(quiz) => print(track_map.draw(load(quiz, compile)))
     :play(quiz, pupils) => {
       tape = load(quiz, compile)
       for index, pupil in load(pupils, text => pupils_file.parse(text, tape.pauses())) {

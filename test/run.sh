@@ -8,6 +8,9 @@ printf 'ask 3 Two and two?\npause 4\nreply B 1 Yes.\n' > unfinished
 "$PROGRAM" cues quiz > out
 grep -qxF '  0:07.305  0:08.305  reply Yes.' out
 
+"$PROGRAM" map quiz > out
+grep -qxF 'Question 1, 0:00.000 to 0:09.305' out
+
 printf 'pupil Amina\npress B 1 after lamp 1\n' > pupils
 "$PROGRAM" play quiz pupils > out
 grep -qxF '  0:07.305  [B] reply Yes.' out
