@@ -56,3 +56,25 @@ fn add_round(edit steps: List<Step>, round: Round) {
     }
   }
 }
+
+// Writes the sketch as a quiz file. Each passage's words are its place in the script, as in "p3".
+pub fn Sketch.file(self) -> Text {
+  var text = "switch 0.{(@switch_time else 0).zero_pad(3)}\nfastest {@fastest}%\n"
+  for at, step in @script().steps {
+    length = "0.{step.length.zero_pad(3)}"
+    text.add(match step.kind {
+      :say => "say {length} p{at}\n"
+      :ask => "ask {length} p{at}\n"
+      :pause => "pause {length}\n"
+      :reply(chosen) => "reply {letters_of(chosen)} {length} p{at}\n"
+      :hint(chosen) if chosen.has(true) => "hint {letters_of(chosen)} {length} p{at}\n"
+      :hint(_) => "# A hint for no button can't be written down.\n"
+    })
+  }
+
+  text
+}
+
+fn letters_of(chosen: Buttons) -> Text {
+  Track.all.filter(track => chosen[Int(track)]).map(track => track.letter).join("")
+}

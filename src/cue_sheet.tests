@@ -1,0 +1,51 @@
+// The studio records from the printed sheet, so these tests check the rules on its text.
+import ./millis
+import ./quiz_file
+import ./samples { Sketch }
+import ./tape { lay_out }
+
+data Row { from: Int, to: Int, kind: Text, words: Text }
+
+fn read_row(line: Str) -> Row {
+  fields = line.words().list()
+  from = millis.parse(fields[0]) else panic("no start in {line}")
+  to = millis.parse(fields[1]) else panic("no end in {line}")
+  Row { from, to, kind: fields[2], words: fields[3..].join(" ") }
+}
+
+fn printed_tracks(sketch: Sketch) -> List<List<Row>> {
+  sheet = write(lay_out(quiz_file.parse(sketch.file())))
+  sheet.split_text("\n\n").list()[..4].map(section => section.lines()[1..].map(read_row))
+}
+
+test "each track is unbroken, and they all end together" (sketch: Sketch) {
+  tracks = printed_tracks(sketch)
+  for rows in tracks {
+    expect rows[0].from == 0
+    for at in 1..rows.size { expect rows[at].from == rows[at - 1].to }
+    expect rows.last()?.to == tracks[0].last()?.to
+  }
+}
+
+test "questions and pauses are in the same place on every track" (sketch: Sketch) {
+  fixed = printed_tracks(sketch).map(rows => rows.filter(row => row.kind is "ask" | "(answer"))
+  expect fixed[0].size == sketch.script().steps.count(step => step.kind is :ask | :pause)
+  expect fixed.all(rows => rows == fixed[0])
+}
+
+test "each track has just its own passages, whole and in order" (sketch: Sketch, track: Track) {
+  var written = List<Text>()
+  for at, step in sketch.script().steps {
+    if step.kind is not :pause and step.is_on(track) { written.push("p{at} {step.length}") }
+  }
+
+  spoken = printed_tracks(sketch)[Int(track)].filter(row => not row.kind.starts_with("("))
+  expect spoken.map(row => "{row.words} {row.to - row.from}") == written
+}
+
+test "the four tracks are never all padding at once" (sketch: Sketch) {
+  padding = printed_tracks(sketch).flat_map(rows => rows.filter(row => row.kind == "(padding)"))
+  for row in padding {
+    expect padding.count(other => other.from <= row.from < other.to) < 4
+  }
+}

@@ -1,0 +1,59 @@
+import ./mechanism { Speed }
+import ./millis
+import ./pupils_file
+import ./quiz_file
+import ./samples { Sketch }
+import ./tape { lay_out }
+
+fn transcript_of(sketch: Sketch, pupil: Str) -> Text {
+  tape = lay_out(quiz_file.parse(sketch.file()))
+  write(tape, pupils_file.parse(pupil, tape.pauses())[0])
+}
+
+data Answer { button: Track, time_to_spare: u8 }
+
+// The model reads the script as a conversation, and knows nothing about tape.
+test "a pupil who answers in time hears the conversation as it was written" (
+  sketch: Sketch,
+  slower_by: u8,
+  answers: [Answer?; 4],
+) {
+  var pupil = "pupil P\nmotor {sketch.fastest - Int(slower_by) % sketch.fastest}%\n"
+  var expected = List<Text>(), down = Track.a, lamp = 0
+  for at, step in sketch.script().steps {
+    match step.kind {
+      :say => expected.push("[{down.letter}] say   p{at}")
+      :ask => expected.push("[{down.letter}] ask   p{at}")
+      :reply(chosen) => if chosen[Int(down)] { expected.push("[{down.letter}] reply p{at}") }
+      :hint(chosen) => if chosen[Int(down)] { expected.push("[{down.letter}] hint  p{at}") }
+      :pause => {
+        lamp += 1
+        expected.push("lamp {lamp} lights")
+        if answers[lamp - 1] is some(answer) {
+          down = answer.button
+          delay = step.length - 1 - Int(answer.time_to_spare) % step.length
+          pupil.add("press {down.letter} 0.{delay.zero_pad(3)} after lamp {lamp}\n")
+          expected.push("presses {down.letter}")
+        }
+
+        expected.push("lamp goes out")
+      }
+    }
+  }
+
+  expected.push("motor stops")
+  transcript = transcript_of(sketch, pupil)
+  expect transcript.lines()[1..].map(line => line[10..].trim()).join("\n") == expected.join("\n")
+}
+
+test "time runs forward for a pupil who hammers the buttons" (
+  sketch: Sketch,
+  speed: Speed,
+  presses: List<(Track, u8)>,
+) {
+  lines = presses.map(((track, ms)) => "press {track.letter} at 0.{Int(ms).zero_pad(3)}\n")
+  transcript = transcript_of(sketch, "pupil P\nmotor {speed}%\n{lines.join("")}")
+  times = transcript.lines()[1..].map(line => millis.parse(line[..10].trim()) else panic("{line}"))
+  expect times.is_sorted()
+  expect transcript.count("presses") == presses.size
+}
