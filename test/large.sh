@@ -1,0 +1,24 @@
+#!/bin/sh
+# Runs 100,000 questions, far more than a cassette holds, through each command of $PROGRAM.
+set -eu
+
+awk 'BEGIN {
+  print "fastest 100%" > "quiz"
+  print "pupil Amina" > "pupils"
+  for (n = 1; n <= 100000; n++) {
+    print "ask 3 Question " n "?\npause 4\nreply A 5 Right.\nreply BCD 1 Wrong." > "quiz"
+    print "say 2 Listen.\nhint BCD 4 Here is why." > "quiz"
+    print "press " substr("ABCD", n % 4 + 1, 1) " 3.999 after lamp " n > "pupils"
+  }
+}'
+
+# Each question takes 3 + 4 + 0.1 + 7 seconds.
+"$PROGRAM" cues quiz > out
+tail -n 1 out | grep -qF 'The tape plays for 23500:00.000,'
+
+"$PROGRAM" map quiz > out
+grep -qxF 'Question 100000, 23499:45.900 to 23500:00.000' out
+
+"$PROGRAM" play quiz pupils > out
+test "$(grep -c 'reply Right\.$' out)" = 25000
+test "$(grep -c 'reply Wrong\.$' out)" = 75000
