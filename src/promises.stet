@@ -64,8 +64,6 @@ pub proof fn nobody_speaks_in_a_pause(
     or tape.start(passage, track) >= tape.end(pause, listening)
 
   prove tape.start(pause, listening) == tape.start(pause, track)
-
-  tape.keeps_order(min(pause, passage), max(pause, passage), track)
 }
 
 pub proof fn thinking_time_is_never_cut(tape: Tape, pause: Size, track: Track, motor: Motor) {

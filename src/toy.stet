@@ -77,10 +77,6 @@ fn stretches(tape: Tape, motor: Motor, presses: Presses) -> List<Stretch> {
   for done, press in presses {
     invariant current.to == tape.length
     invariant done == presses.size or current.from <= switched_at(tape, motor, presses[done])
-    invariant every earlier in 0..done {
-      serves(tape, motor, presses, earlier, current)
-        or any stretch in finished { serves(tape, motor, presses, earlier, stretch) }
-    }
 
     // The buttons latch, so pressing the one that is down does nothing.
     if press.track == current.track { continue }
@@ -122,7 +118,6 @@ fn listen(tape: Tape, stretch: Stretch, edit heard: List<Heard>) {
   // Of the steps that have started, only the last can still be playing.
   started = tape.starts.partition_point(start => start[Int(track)] <= stretch.from)
   for at in max(started - 1, 0)..tape.starts.size {
-    invariant every earlier in old heard { heard.has(earlier) }
     invariant every done in 0..at {
       if is_within(tape, done, stretch) { heard.has(whole(tape, done, track)) }
     }
