@@ -1,4 +1,5 @@
 // Short ways to write scripts in tests.
+import arrays
 import ./mechanism { Tolerance, TopSpeed, Track }
 import ./millis { Millis }
 import ./script { Buttons, Script, Step }
@@ -20,23 +21,34 @@ pub fn hint(letters: Str, length: Millis) -> Step { Step { kind: :hint(buttons(l
 // Lengths are a few milliseconds, so that a model can visit every position, and ties are common.
 pub type Brief = Int where 1 <= it <= 12
 
-pub type Extra = shared(Brief) | hint_for(Buttons, Brief)
+pub type Extra = shared(Brief) | response_for(Buttons, Response)
+
+pub data Response { is_hint: Bool, length: Brief }
+pub type Choice = Int where 0 <= it <= 3
 
 pub data Round {
   is_retry: Bool,
   question: Brief,
+  lead_in: Brief?,  // a shared passage just before the pause
   pause: Brief,
-  replies: [Brief; 4],
+  responses: [Response; 4],
+  choices: [Choice; 4],  // which of the responses each button gets first
   extras: [Extra?; 3],
 }
 
 // Any value of this type makes a valid script.
-pub data Sketch { first: Round, more: [Round?; 3], switch_time: Brief?, fastest: Brisk }
-pub type Brisk = TopSpeed where it <= 200
+pub data Sketch {
+  introduction: Brief?,
+  first: Round,
+  more: [Round?; 3],
+  switch_time: Brief?,
+  fastest: TopSpeed,
+}
 
 pub fn Sketch.script(self) -> Script {
   var steps = List<Step>()
-  add_round(edit steps, @first)
+  if @introduction is some(length) { steps.push(say(length)) }
+  add_round(edit steps, Round { ..@first, is_retry: false })
   for round in @more {
     if round is some(next) { add_round(edit steps, next) }
   }
@@ -45,16 +57,24 @@ pub fn Sketch.script(self) -> Script {
 }
 
 fn add_round(edit steps: List<Step>, round: Round) {
-  if steps.is_empty() or not round.is_retry { steps.push(ask(round.question)) }
+  if not round.is_retry { steps.push(ask(round.question)) }
+  if round.lead_in is some(length) { steps.push(say(length)) }
   steps.push(pause(round.pause))
-  for track in Track.all { steps.push(reply(track.letter, round.replies[Int(track)])) }
+  for index, response in round.responses {
+    steps.push(response.step(arrays.map(round.choices, choice => choice == index)))
+  }
+
   for extra in round.extras {
     match extra {
       some(:shared(length)) => steps.push(say(length))
-      some(:hint_for(chosen, length)) => steps.push(Step { kind: :hint(chosen), length })
+      some(:response_for(chosen, response)) => steps.push(response.step(chosen))
       none => {}
     }
   }
+}
+
+fn Response.step(self, chosen: Buttons) -> Step {
+  Step { kind: if @is_hint { :hint(chosen) } else { :reply(chosen) }, length: @length }
 }
 
 // Writes the sketch as a quiz file. Each passage's words are its place in the script, as in "p3".
@@ -66,9 +86,9 @@ pub fn Sketch.file(self) -> Text {
       :say => "say {length} p{at}\n"
       :ask => "ask {length} p{at}\n"
       :pause => "pause {length}\n"
-      :reply(chosen) => "reply {letters_of(chosen)} {length} p{at}\n"
+      :reply(chosen) if chosen.has(true) => "reply {letters_of(chosen)} {length} p{at}\n"
       :hint(chosen) if chosen.has(true) => "hint {letters_of(chosen)} {length} p{at}\n"
-      :hint(_) => "# A hint for no button can't be written down.\n"
+      :reply(_) | :hint(_) => "# A response for no button can't be written down.\n"
     })
   }
 

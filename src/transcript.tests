@@ -15,7 +15,7 @@ data Answer { button: Track, time_to_spare: u8 }
 // The model reads the script as a conversation, and knows nothing about tape.
 test "a pupil who answers in time hears the conversation as it was written" (
   sketch: Sketch,
-  slower_by: u8,
+  slower_by: u16,
   answers: [Answer?; 4],
 ) {
   var pupil = "pupil P\nmotor {sketch.fastest - Int(slower_by) % sketch.fastest}%\n"
