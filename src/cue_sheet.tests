@@ -1,5 +1,6 @@
 // The studio records from the printed sheet, so these tests check the rules on its text.
 import ./millis
+import ./plain_tape
 import ./quiz_file
 import ./samples { Sketch }
 import ./tape { lay_out }
@@ -36,7 +37,8 @@ test "questions and pauses are in the same place on every track" (sketch: Sketch
 test "each track has just its own passages, whole and in order" (sketch: Sketch, track: Track) {
   var written = List<Text>()
   for at, step in sketch.script().steps {
-    if step.kind is not :pause and step.is_on(track) { written.push("p{at} {step.length}") }
+    if step.kind is :reply(chosen) | :hint(chosen) and not chosen[Int(track)] { continue }
+    if step.kind is not :pause { written.push("p{at} {step.length}") }
   }
 
   spoken = printed_tracks(sketch)[Int(track)].filter(row => not row.kind.starts_with("("))
@@ -48,4 +50,41 @@ test "the four tracks are never all padding at once" (sketch: Sketch) {
   for row in padding {
     expect padding.count(other => other.from <= row.from < other.to) < 4
   }
+}
+
+test "each pause has the next lamp, and all its thinking time" (sketch: Sketch, track: Track) {
+  written = sketch.script().steps.filter(step => step.kind is :pause)
+  printed = printed_tracks(sketch)[Int(track)].filter(row => row.kind == "(answer")
+  expect printed.size == written.size
+  for index, row in printed {
+    expect row.words == "pause, lamp {index + 1})"
+    expect (row.to - row.from) * 100 / sketch.fastest >= written[index].length
+  }
+}
+
+test "the sheet lists what is on a tape that was recorded plainly" (sketch: Sketch) {
+  script = sketch.script()
+  tracks = plain_tape.record(script)
+  var expected = ""
+  for index, letter in ["A", "B", "C", "D"] {
+    padding = tracks[index].count(content => content is :padding)
+    expected.add("Track {letter}, with {seconds(padding)} of padding\n")
+    var from = 0
+    for run in tracks[index].chunks_by(content => content) {
+      label = match run[0] {
+        :passage(at) => "{samples.keyword(script.steps[at].kind).pad_end(5)} p{at}"
+        :pause(lamp) => "(answer pause, lamp {lamp})"
+        :guard_gap => "(guard gap)"
+        :padding => "(padding)"
+      }
+
+      expected.add("  {clock(from)}  {clock(from + run.size)}  {label}\n")
+      from += run.size
+    }
+
+    expected.add("\n")
+  }
+
+  (listing, _) = write(lay_out(quiz_file.parse(sketch.file()))).cut_text(", and is ")
+  expect listing == "{expected}The tape plays for {clock(tracks[0].size)}"
 }

@@ -2,7 +2,7 @@
 import arrays
 import ./mechanism { Tolerance, TopSpeed, Track }
 import ./millis { Millis }
-import ./script { Buttons, Script, Step }
+import ./script { Buttons, Kind, Script, Step }
 
 fn buttons(letters: Str) -> Buttons {
   [letters.has('A'), letters.has('B'), letters.has('C'), letters.has('D')]
@@ -97,4 +97,12 @@ pub fn Sketch.file(self) -> Text {
 
 fn letters_of(chosen: Buttons) -> Text {
   Track.all.filter(track => chosen[Int(track)]).map(track => track.letter).join("")
+}
+
+pub table keyword(kind: Kind) -> Str {
+  :say      => "say"
+  :ask      => "ask"
+  :pause    => "pause"
+  :reply(_) => "reply"
+  :hint(_)  => "hint"
 }

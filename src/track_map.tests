@@ -1,5 +1,6 @@
 import ./mechanism { Tolerance }
-import ./samples { ask, hint, pause, reply, say }
+import ./plain_tape
+import ./samples { Sketch, ask, hint, pause, reply, say }
 import ./script { Script, Step }
 import ./tape { lay_out }
 
@@ -23,4 +24,42 @@ test "draws each section to the full width" {
     {legend}
 
     """
+}
+
+test "each column shows what is at its middle on a tape that was recorded plainly" (
+  sketch: Sketch,
+) {
+  script = sketch.script()
+  tracks = plain_tape.record(script)
+  var headings = List<(Text, Int)>()
+  for at, step in script.steps {
+    if step.kind is not :ask { continue }
+    from = tracks[0].find(:passage(at)) else panic("question {at} isn't on track A")
+    headings.push(("Question {headings.size + 1}", from))
+  }
+
+  if sketch.introduction is not none { headings.insert(0, ("Introduction", 0)) }
+
+  var expected = ""
+  for section, (title, from) in headings {
+    to = if section + 1 < headings.size { headings[section + 1].1 } else { tracks[0].size }
+    expected.add("{title}, {clock(from)} to {clock(to)}\n")
+    for index, letter in ["A", "B", "C", "D"] {
+      expected.add("  {letter} ")
+      for half_column in 1..144 by 2 {
+        expected.add(match tracks[index][from + (to - from) * half_column / 144] {
+          :passage(at) if script.steps[at].kind is :ask => "?"
+          :passage(at) => samples.keyword(script.steps[at].kind)[..1]
+          :pause(_) => "*"
+          :guard_gap | :padding => "."
+        })
+      }
+
+      expected.add("\n")
+    }
+
+    expected.add("\n")
+  }
+
+  expect draw(lay_out(script)) == "{expected}{legend}\n"
 }
