@@ -57,6 +57,12 @@ test "refuses bad settings" {
     == `2: "switch" applies to the whole tape, so it has to be at the top`
 }
 
+test "refuses a control character anywhere in a line" {
+  control = each("\u{0}", "\u{b}", "\u{c}", "\r", "\u{7f}", "\u{85}")
+  line = each("{control}say 1 Hi", "say 1 H{control}i", "say 1 Hi{control}", "{control}")
+  expect mistake_in("{line}\r\n") == "1: the line has a control character"
+}
+
 test "explains a flaw in the conversation" {
   expect mistake_in("") == "0: the quiz has no questions"
   expect mistake_in("pause 1") == "1: a pause needs a question before it"

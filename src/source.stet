@@ -12,7 +12,7 @@ const blank = ascii_set(" \t")
 // Calls `handle` for each line that isn't blank or a comment. It has to read the whole line.
 pub fn each_line(text: Str, handle: fn(edit Line) fails Mistake) {
   for index, raw in text.lines() {
-    var line = Line { number: index + 1, rest: raw.trim() }
+    var line = Line { number: index + 1, rest: raw.trim_chars(blank) }
     if line.rest.is_empty() or line.rest.starts_with("#") { continue }
 
     // Any part of a line may be printed later.
