@@ -33,6 +33,22 @@ test "cues lists each track" with scenarios {
   })
 }
 
+test "map draws the tracks side by side" with scenarios {
+  with_tool(() => {
+    expected = """
+      Question 1, 0:00.000 to 0:10.600
+        A ????????????????????****************************rrrrrrrrrrrrrrrrrsssssss
+        B ????????????????????****************************rrrrrrrsssssss..........
+        C ????????????????????****************************rrrrrrrrrrrrrrrrrsssssss
+        D ????????????????????****************************rrrrrrrrrrrrrrrrrsssssss
+
+      ? question   * answer pause   r reply   h hint   s shared passage   . silence
+
+      """
+    expect run_command("map quiz") == CommandResult { stdout: expected }
+  })
+}
+
 test "play prints what each pupil hears" with scenarios {
   with_tool(() => {
     write_file(
@@ -72,6 +88,17 @@ test "a motor that is faster than the quiz allows for can clip a reply" with sce
   })
 }
 
+test "a press after the motor has stopped is listed, and does nothing" with scenarios {
+  with_tool(() => {
+    write_file("class", "pupil P")
+    untouched = run_command("play quiz class").stdout
+    (time, printed) = each(("10.6", "0:10.600"), ("1000000000", "16666666:40.000"))
+    write_file("class", "pupil P\npress B at {time}")
+    expect run_command("play quiz class")
+      == CommandResult { stdout: "{untouched}{printed.pad_start(10)}      presses B\n" }
+  })
+}
+
 fn refusal(message: Str) -> CommandResult {
   CommandResult { exit_code: 1, stderr: "quiztape: {message}\n" }
 }
@@ -99,6 +126,9 @@ test "a bad command line or an unreadable file exits with 2" with scenarios {
   with_tool(() => {
     expect run_command("cues x")
       == CommandResult { exit_code: 2, stderr: "quiztape: \"x\": no such file or folder\n" }
+    write_file("latin", concat([quiz, "\nsay 1 Caf", [0xe9]]))
+    expect run_command("cues latin")
+      == CommandResult { exit_code: 2, stderr: "quiztape: \"latin\": it isn't UTF-8 text\n" }
     expect run_command("cues").exit_code == 2
     expect run_command("--help").stdout.contains("usage")
   })

@@ -32,6 +32,19 @@ test "reads every kind of line, with either line ending" {
   ]
 }
 
+const one_question = "ask 1 Why?\npause 1\nreply ABCD 1 No"
+
+test "ignores a byte-order mark, blanks around a line, and anything in a comment" {
+  quiz = parse("\u{feff} \t# \u{1b}[2J\n \t\n\t say 1 Hi \t\n{one_question}")
+  expect quiz.steps[0] == Step { kind: :say, length: 1000, words: "Hi", line: 3 }
+}
+
+test "a setting has a default, and the later of two counts" {
+  expect parse(one_question).tolerance == Tolerance { switch_time: 100, fastest: 105 }
+  expect parse("switch 2\nfastest 100%\nswitch 0\nfastest 1000%\n{one_question}").tolerance
+    == Tolerance { switch_time: 0, fastest: 1000 }
+}
+
 test "names the mistake in a line" {
   expect mistake_in("\nsing 1 La")
     == `2: expected say, ask, pause, reply, hint, switch or fastest, but found "sing"`
@@ -52,7 +65,12 @@ test "refuses buttons that are unknown or repeated" {
 
 test "refuses bad settings" {
   expect mistake_in("fastest 105") == `1: expected a speed from 1% to 1000%, but found "105"`
+  speed = each("1001%", "105.5%", "+105%", "%")
+  expect mistake_in("fastest {speed}")
+    == "1: expected a speed from 1% to 1000%, but found \"{speed}\""
   expect mistake_in("fastest 99%") == "1: the fastest motor can't be below 100%"
+  expect mistake_in("say 1 Hi\nfastest 100%")
+    == `2: "fastest" applies to the whole tape, so it has to be at the top`
   expect mistake_in("say 1 Hi\nswitch 1")
     == `2: "switch" applies to the whole tape, so it has to be at the top`
 }
