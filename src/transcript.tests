@@ -1,5 +1,6 @@
 import ./mechanism { Speed }
 import ./millis
+import ./plain_tape
 import ./pupils_file
 import ./quiz_file
 import ./samples { Sketch }
@@ -56,4 +57,25 @@ test "time runs forward for a pupil who hammers the buttons" (
   times = transcript.lines()[1..].map(line => millis.parse(line[..10].trim()) else panic("{line}"))
   expect times.is_sorted()
   expect transcript.count("presses") == presses.size
+}
+
+test "the lamp, the passages and the motor keep the time of a plainly recorded tape" (
+  sketch: Sketch,
+  speed: Speed,
+) {
+  script = sketch.script()
+  var expected = "P, with the motor at {speed}%\n", position = 0, time = 0
+  for run in plain_tape.record(script)[0].chunks_by(content => content) {
+    from = clock(time)
+    position += run.size
+    while time * speed / 100 < position { time += 1 }
+    expected.add(match run[0] {
+      :passage(at) => "  {from}  [A] {samples.keyword(script.steps[at].kind).pad_end(5)} p{at}\n"
+      :pause(lamp) => "  {from}      lamp {lamp} lights\n  {clock(time)}      lamp goes out\n"
+      :guard_gap | :padding => ""
+    })
+  }
+
+  expected.add("  {clock(time)}      motor stops\n")
+  expect transcript_of(sketch, "pupil P\nmotor {speed}%") == expected
 }
