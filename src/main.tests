@@ -88,6 +88,17 @@ test "a motor that is faster than the quiz allows for can clip a reply" with sce
   })
 }
 
+test "a slow motor doesn't shorten the switch, or wait for a repeated press" with scenarios {
+  with_tool(() => {
+    write_file("class", "pupil P\nmotor 1%\npress B at 0.05\npress B at 0.17")
+    expect run_command("play quiz class").stdout.lines()[1..4] == [
+      "  0:00.050      presses B",
+      "  0:00.150  [B] ask   Two and two? (without the first 0.001 s)",
+      "  0:00.170      presses B",
+    ]
+  })
+}
+
 test "a press after the motor has stopped is listed, and does nothing" with scenarios {
   with_tool(() => {
     write_file("class", "pupil P")

@@ -1,18 +1,19 @@
 // Plays a tape. The toy has no processor, so nothing here looks at questions or answers: it knows
 // only which button is down, and what is under the head on that track.
-import ./mechanism { Motor, Track }
+import ./mechanism { Motor, Time, Track }
 import ./millis { Millis }
 import ./tape { Tape }
 
 pub data Press { time: Millis, track: Track }
 pub type Presses = List<Press> where every at in 1..it.size { it[at - 1].time <= it[at].time }
 
-// All or part of a passage that came out of the speaker.
-pub data Heard { step: Size, track: Track, from: Millis, to: Millis }
+// All or part of a passage that came out of the speaker, starting at `time`.
+pub data Heard { step: Size, track: Track, from: Millis, to: Millis, time: Time }
 
 // The positions for which the speaker plays one track. There are none if the next button went down
-// before this one had finished switching.
-data Stretch { track: Track, from: Int, to: Int }
+// before this one had finished switching. A slow motor stays at one position for a while, so `from`
+// alone doesn't say when the speaker came on.
+data Stretch { track: Track, from: Int, to: Int, since: Time }
 
 pub const first_track = Track.a
 
@@ -20,7 +21,7 @@ pub fn play(tape: Tape, motor: Motor, presses: Presses) -> List<Heard> {
   claim every press in 0..presses.size {
     every at in 0..tape.starts.size {
       if is_held_through(tape, motor, presses, press, at) {
-        result.has(whole(tape, at, presses[press].track))
+        has_whole(tape, result, at, presses[press].track)
       }
     }
   }
@@ -30,7 +31,7 @@ pub fn play(tape: Tape, motor: Motor, presses: Presses) -> List<Heard> {
   for done, stretch in all {
     invariant every earlier in 0..done { has_all_within(tape, all[earlier], heard) }
 
-    listen(tape, stretch, edit heard)
+    listen(tape, motor, stretch, edit heard)
   }
 
   heard
@@ -53,8 +54,13 @@ pub spec fn is_held_through(
     }
 }
 
-pub fn whole(tape: Tape, at: Size, track: Track) -> Heard {
-  Heard { step: at, track, from: tape.start(at, track), to: tape.end(at, track) }
+pub spec fn has_whole(tape: Tape, heard: [Heard], at: Int, track: Track) -> Bool {
+  any part in heard {
+    part.step == at
+      and part.track == track
+      and part.from == tape.start(at, track)
+      and part.to == tape.end(at, track)
+  }
 }
 
 fn is_spoken(tape: Tape, at: Int, track: Track) -> Bool {
@@ -63,7 +69,7 @@ fn is_spoken(tape: Tape, at: Int, track: Track) -> Bool {
 }
 
 // Returns the position at which the speaker comes back on after a change of track.
-fn switched_at(tape: Tape, motor: Motor, press: Press) -> Int {
+spec fn switched_at(tape: Tape, motor: Motor, press: Press) -> Int {
   motor.position_at(press.time + tape.script.tolerance.switch_time)
 }
 
@@ -73,7 +79,7 @@ fn stretches(tape: Tape, motor: Motor, presses: Presses) -> List<Stretch> {
   }
 
   var finished = List<Stretch>()
-  var current = Stretch { track: first_track, from: 0, to: tape.length }
+  var current = Stretch { track: first_track, from: 0, to: tape.length, since: 0 }
   for done, press in presses {
     invariant current.to == tape.length
     invariant done == presses.size or current.from <= switched_at(tape, motor, presses[done])
@@ -81,7 +87,8 @@ fn stretches(tape: Tape, motor: Motor, presses: Presses) -> List<Stretch> {
     // The buttons latch, so pressing the one that is down does nothing.
     if press.track == current.track { continue }
     finished.push(Stretch { ..current, to: motor.position_at(press.time) })
-    current = Stretch { track: press.track, from: switched_at(tape, motor, press), to: tape.length }
+    since = press.time + tape.script.tolerance.switch_time
+    current = Stretch { track: press.track, from: motor.position_at(since), to: tape.length, since }
   }
 
   finished.push(current)
@@ -99,7 +106,7 @@ spec fn serves(tape: Tape, motor: Motor, presses: [Press], press: Int, stretch: 
 
 spec fn has_all_within(tape: Tape, stretch: Stretch, heard: [Heard]) -> Bool {
   every at in 0..tape.starts.size {
-    if is_within(tape, at, stretch) { heard.has(whole(tape, at, stretch.track)) }
+    if is_within(tape, at, stretch) { has_whole(tape, heard, at, stretch.track) }
   }
 }
 
@@ -109,7 +116,7 @@ spec fn is_within(tape: Tape, at: Int, stretch: Stretch) -> Bool {
     and tape.end(at, stretch.track) <= stretch.to
 }
 
-fn listen(tape: Tape, stretch: Stretch, edit heard: List<Heard>) {
+fn listen(tape: Tape, motor: Motor, stretch: Stretch, edit heard: List<Heard>) {
   claim has_all_within(tape, stretch, heard)
   claim every earlier in old heard { heard.has(earlier) }
 
@@ -119,13 +126,14 @@ fn listen(tape: Tape, stretch: Stretch, edit heard: List<Heard>) {
   started = tape.starts.partition_point(start => start[Int(track)] <= stretch.from)
   for at in max(started - 1, 0)..tape.starts.size {
     invariant every done in 0..at {
-      if is_within(tape, done, stretch) { heard.has(whole(tape, done, track)) }
+      if is_within(tape, done, stretch) { has_whole(tape, heard, done, track) }
     }
 
     if tape.start(at, track) >= stretch.to { break }
     if not is_spoken(tape, at, track) { continue }
     from = max(tape.start(at, track), stretch.from)
     to = min(tape.end(at, track), stretch.to)
-    if from < to { heard.push(Heard { step: at, track, from, to }) }
+    if from >= to { continue }
+    heard.push(Heard { step: at, track, from, to, time: max(motor.time_at(from), stretch.since) })
   }
 }

@@ -16,24 +16,29 @@ fn replies_heard(presses: [(Millis, Track)]) -> List<Heard> {
 
 test "a press at either end of the pause gets its whole reply" {
   expect replies_heard([(each(1000, 2999), :b)])
-    == [Heard { step: 2, track: :b, from: 3100, to: 3600 }]
+    == [Heard { step: 2, track: :b, from: 3100, to: 3600, time: 3100 }]
 }
 
 test "the last button pressed is the one that counts" {
   expect replies_heard([(1500, :b), (each(1500, 1550, 2500), :d)])
-    == [Heard { step: 3, track: :d, from: 3100, to: 4000 }]
+    == [Heard { step: 3, track: :d, from: 3100, to: 4000, time: 3100 }]
 }
 
 test "doing nothing, or pressing the button that is down, keeps the track" {
-  expect replies_heard([]) == [Heard { step: 3, track: :a, from: 3100, to: 4000 }]
+  expect replies_heard([]) == [Heard { step: 3, track: :a, from: 3100, to: 4000, time: 3100 }]
   expect replies_heard([(3200, :a)]) == replies_heard([])
 }
 
 test "a late press cuts one reply off, and joins another" {
   expect replies_heard([(3200, :b)]) == [
-    Heard { step: 3, track: :a, from: 3100, to: 3200 },
-    Heard { step: 2, track: :b, from: 3300, to: 3600 },
+    Heard { step: 3, track: :a, from: 3100, to: 3200, time: 3100 },
+    Heard { step: 2, track: :b, from: 3300, to: 3600, time: 3300 },
   ]
+}
+
+test "a slow motor's sound starts when the track has switched, between two positions" {
+  heard = play(one_question(), Motor { speed: 1 }, [Press { time: 99, track: :b }])
+  expect heard[0] == Heard { step: 0, track: :b, from: 1, to: 1000, time: 199 }
 }
 
 // Runs the toy a millisecond at a time, and returns the position, track and step of each sound.

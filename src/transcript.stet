@@ -7,7 +7,7 @@ import ./toy { Heard }
 
 type Happening = lamp_on(number: Int) | lamp_off | motor_stops | press(Track) | sound(Heard)
 
-// Orders the things that happen at the same position.
+// Orders the things that happen at the same time and position.
 table rank(happening: Happening) -> Int {
   :lamp_on(_) or :lamp_off or :motor_stops => 0
   :press(_)                                => 1
@@ -17,11 +17,9 @@ table rank(happening: Happening) -> Int {
 data Event { position: Int, time: Int, happening: Happening }
 
 pub fn write(tape: Tape, pupil: Pupil) -> Text {
-  var transcript = "{pupil.name}, with the motor at {pupil.motor.speed}%\n", now = 0
+  var transcript = "{pupil.name}, with the motor at {pupil.motor.speed}%\n"
   for event in events(tape, pupil) {
-    // A slow motor stays at one position for a while, so a press can start a sound partway through.
-    now = max(now, event.time)
-    transcript.add("{clock(now).pad_start(10)}  {describe(tape, event.happening)}\n")
+    transcript.add("{clock(event.time).pad_start(10)}  {describe(tape, event.happening)}\n")
   }
 
   transcript
@@ -36,7 +34,7 @@ fn events(tape: Tape, pupil: Pupil) -> List<Event> {
   }
 
   for heard in toy.play(tape, motor, pupil.presses) {
-    all.push(on_reaching(motor, heard.from, :sound(heard)))
+    all.push(Event { position: heard.from, time: heard.time, happening: :sound(heard) })
   }
 
   for press in pupil.presses {
@@ -45,7 +43,9 @@ fn events(tape: Tape, pupil: Pupil) -> List<Event> {
   }
 
   all.push(on_reaching(motor, tape.length, :motor_stops))
-  all.sort_by(event => (event.position, rank(event.happening)))
+
+  // A fast motor passes several positions in a millisecond.
+  all.sort_by(event => (event.time, event.position, rank(event.happening)))
   all
 }
 

@@ -47,16 +47,40 @@ test "a pupil who answers in time hears the conversation as it was written" (
   expect transcript.lines()[1..].map(line => line[10..].trim()).join("\n") == expected.join("\n")
 }
 
+// Returns the time and the rest of each line.
+fn hammered(sketch: Sketch, speed: Speed, presses: [(Track, u8)]) -> List<(Int, Text)> {
+  lines = presses.map(((track, ms)) => "press {track.letter} at 0.{Int(ms).zero_pad(3)}\n")
+  transcript = transcript_of(sketch, "pupil P\nmotor {speed}%\n{lines.join("")}")
+  transcript.lines()[1..].map(line => {
+    time = millis.parse(line[..10].trim()) else panic("{line}")
+    (time, line[10..].trim())
+  })
+}
+
 test "time runs forward for a pupil who hammers the buttons" (
   sketch: Sketch,
   speed: Speed,
   presses: List<(Track, u8)>,
 ) {
-  lines = presses.map(((track, ms)) => "press {track.letter} at 0.{Int(ms).zero_pad(3)}\n")
-  transcript = transcript_of(sketch, "pupil P\nmotor {speed}%\n{lines.join("")}")
-  times = transcript.lines()[1..].map(line => millis.parse(line[..10].trim()) else panic("{line}"))
-  expect times.is_sorted()
-  expect transcript.count("presses") == presses.size
+  lines = hammered(sketch, speed, presses)
+  expect lines.map(((time, _)) => time).is_sorted()
+  expect lines.count(((_, event)) => event.starts_with("presses")) == presses.size
+}
+
+test "each sound is from the button that is down, once it has switched" (
+  sketch: Sketch,
+  speed: Speed,
+  presses: List<(Track, u8)>,
+) {
+  var down = "A", mute_until = 0
+  for (time, event) in hammered(sketch, speed, presses) {
+    if event.strip_prefix("presses ") is some(letter) and letter != down {
+      down = letter
+      mute_until = time + (sketch.switch_time else 0)
+    }
+
+    if event.starts_with("[") { expect event.starts_with("[{down}]") and time >= mute_until }
+  }
 }
 
 test "the lamp, the passages and the motor keep the time of a plainly recorded tape" (
