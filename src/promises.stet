@@ -55,9 +55,7 @@ pub proof fn nobody_speaks_in_a_pause(
   track: Track,
 ) {
   require tape.script.steps.get(pause) is some(step) and step.kind is :pause
-  require tape.script.steps.get(passage) is some(spoken)
-    and spoken.kind is not :pause
-    and spoken.is_on(track)
+  require tape.script.steps.get(passage) is some(spoken) and spoken.is_spoken_on(track)
 
   claim tape.start(passage, track) + tape.script.steps[passage].length
       <= tape.start(pause, listening)

@@ -9,7 +9,19 @@ pub type Kind = say | ask | pause | reply(Buttons) | hint(Buttons)
 
 pub data Step { kind: Kind, length: Millis, words: Text = "", line: Int = 0 } where length > 0
 
+// Only a reply or a hint is ever left off a track. Claims use this in place of `is_on`, so that a
+// slip there can't change them too.
+pub spec fn Step.is_written_for(self, track: Track) -> Bool {
+  if @kind is :reply(buttons) | :hint(buttons) { buttons[Int(track)] } else { true }
+}
+
+pub spec fn Step.is_spoken_on(self, track: Track) -> Bool {
+  @kind is not :pause and @is_written_for(track)
+}
+
 pub fn Step.is_on(self, track: Track) -> Bool {
+  claim result == @is_written_for(track)
+
   match @kind {
     :say | :ask | :pause => true
     :reply(buttons) | :hint(buttons) => buttons[Int(track)]
@@ -31,13 +43,13 @@ pub fn Step.caption(self) -> Text { "{keyword(@kind).pad_end(5)} {@words}" }
 // Step `next` is the first on `track` after step `at`.
 pub spec fn is_next_on(steps: [Step], track: Track, at: Int, next: Int) -> Bool {
   0 <= at < next < steps.size
-    and steps[next].is_on(track)
-    and every between in at + 1..next { not steps[between].is_on(track) }
+    and steps[next].is_written_for(track)
+    and every between in at + 1..next { not steps[between].is_written_for(track) }
 }
 
 pub spec fn is_answered(steps: [Step], pause: Int, track: Track) -> Bool {
   any next in 0..steps.size {
-    is_next_on(steps, track, pause, next) and steps[next].is_response()
+    is_next_on(steps, track, pause, next) and steps[next].kind is :reply(_) | :hint(_)
   }
 }
 

@@ -48,7 +48,8 @@ spec fn ends_by(script: Script, starts: [Positions], limit: Positions) -> Bool {
 
 spec fn end_of(script: Script, starts: [Positions], at: Int, track: Track) -> Int {
   step = script.steps[at]
-  starts[at][Int(track)] + if step.is_on(track) { room_for(step, script.tolerance) } else { 0 }
+  starts[at][Int(track)]
+    + if step.is_written_for(track) { room_for(step, script.tolerance) } else { 0 }
 }
 
 // A pause is stretched to last its written time on the fastest motor.
@@ -116,6 +117,9 @@ pub fn Tape.end(self, at: Int, track: Track) -> Millis {
   require 0 <= at < @starts.size
   claim never panics
   claim @start(at, track) <= result <= @length
+  claim if @script.steps[at].is_spoken_on(track) {
+    result - @start(at, track) == @script.steps[at].length
+  }
 
   step = @script.steps[at]
   if step.kind is :pause {

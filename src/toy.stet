@@ -47,7 +47,7 @@ pub spec fn is_held_through(
   at: Int,
 ) -> Bool {
   track = presses[press].track
-  is_spoken(tape, at, track)
+  tape.script.steps[at].is_spoken_on(track)
     and switched_at(tape, motor, presses[press]) <= tape.start(at, track)
     and every later in press + 1..presses.size {
       motor.position_at(presses[later].time) >= tape.end(at, track)
@@ -111,7 +111,7 @@ spec fn has_all_within(tape: Tape, stretch: Stretch, heard: [Heard]) -> Bool {
 }
 
 spec fn is_within(tape: Tape, at: Int, stretch: Stretch) -> Bool {
-  is_spoken(tape, at, stretch.track)
+  tape.script.steps[at].is_spoken_on(stretch.track)
     and stretch.from <= tape.start(at, stretch.track)
     and tape.end(at, stretch.track) <= stretch.to
 }
