@@ -23,7 +23,11 @@ pub type Time = Int where 0 <= it <= 100 * max_millis
 pub data Motor { speed: Speed = 100 }
 
 // Returns the position that is under the head at `time`.
-pub fn Motor.position_at(self, time: Time) -> Int { time * @speed / 100 }
+pub fn Motor.position_at(self, time: Time) -> Int {
+  claim result * 100 <= time * @speed < (result + 1) * 100
+
+  time * @speed / 100
+}
 
 // Returns the first time at which the tape has reached `position`.
 pub fn Motor.time_at(self, position: Millis) -> Time {
@@ -38,13 +42,22 @@ pub data Tolerance {
   fastest: TopSpeed = 105,
 }
 
+// This much tape takes at least `duration` to play, even on the fastest motor.
+pub spec fn Tolerance.lasts(self, length: Int, duration: Int) -> Bool {
+  length * 100 >= duration * @fastest
+}
+
 // Returns the least tape that lasts for `duration` on the fastest motor.
 pub fn Tolerance.tape_for(self, duration: Millis) -> Int {
-  claim (result - 1) * 100 < duration * @fastest <= result * 100
+  claim @lasts(result, duration) and not @lasts(result - 1, duration)
 
   (duration * @fastest).ceil_div(100)
 }
 
 // Returns the silence that has to follow a pause, so that a button which is pressed at its last
 // moment has switched before the reply starts.
-pub fn Tolerance.guard_gap(self) -> Int { @tape_for(@switch_time) }
+pub fn Tolerance.guard_gap(self) -> Int {
+  claim @lasts(result, @switch_time) and not @lasts(result - 1, @switch_time)
+
+  @tape_for(@switch_time)
+}
