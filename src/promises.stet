@@ -1,4 +1,5 @@
 // The rules in NOTES.md, stated from the pupil's side. Nothing here runs.
+import ./layout { Layout }
 import ./mechanism { Motor, Track }
 import ./script { is_next_on }
 import ./tape { Tape }
@@ -70,4 +71,16 @@ pub proof fn thinking_time_is_never_cut(tape: Tape, pause: Size, track: Track, m
 
   claim motor.time_at(tape.end(pause, track)) - motor.time_at(tape.start(pause, track))
     >= tape.script.steps[pause].length
+}
+
+// So a tape is one of the layouts that `lay_out` is measured against.
+pub proof fn a_tape_keeps_the_rules(tape: Tape, layout: Layout) {
+  require layout.length == tape.length and layout.spans.size == tape.starts.size
+  require every at, row in layout.spans {
+    every track: Track {
+      row[Int(track)].from == tape.start(at, track) and row[Int(track)].to == tape.end(at, track)
+    }
+  }
+
+  claim layout.keeps_the_rules(tape.script)
 }

@@ -3,8 +3,9 @@
 // Each copy of a step is an interval on one track. The scheduler starts every interval as soon as
 // its track is free, and waits for the other tracks only at a question or a pause. So the copies of
 // a shared passage needn't line up, and a track with a short reply gets ahead for its long hint.
+import ./layout { Layout }
 import ./mechanism { Tolerance, Track }
-import ./millis { Millis }
+import ./millis { Millis, max_millis }
 import ./script { Script, Step }
 
 // A position on each of tracks A to D.
@@ -64,9 +65,11 @@ pub data TooLong { line: Int }
 pub fn lay_out(take script: Script) -> Tape {
   claim if succeeds { result.script == old script }
 
-  // If any tape can hold this script then one is found, and no other is shorter.
-  claim every rival: Tape {
-    if rival.script == old script { succeeds and result.length <= rival.length }
+  // No layout that keeps the rules is shorter, and a script is refused only if none would fit.
+  claim every rival: Layout {
+    if rival.keeps_the_rules(old script) {
+      if succeeds { result.length <= rival.length } else { rival.length > max_millis }
+    }
   }
 
   var starts = List<Positions>()
@@ -76,8 +79,8 @@ pub fn lay_out(take script: Script) -> Tape {
     invariant starts.size == at
     invariant is_lined_up(script, starts) and is_in_order(script, starts)
     invariant ends_by(script, starts, free)
-    invariant every rival: Tape {
-      if rival.script == script { rival.is_no_earlier(at, free) }
+    invariant every rival: Layout {
+      if rival.keeps_the_rules(script) { is_no_earlier(script, rival, at, free) }
     }
 
     start: Positions = if step.kind is :ask | :pause { [latest(free); 4] } else { free }
@@ -88,10 +91,14 @@ pub fn lay_out(take script: Script) -> Tape {
   Tape { script, starts, length: latest(free) }
 }
 
-// On no track does this tape come to step `at`, or after the last step to its end, before `free`.
-spec fn Tape.is_no_earlier(self, at: Int, free: Positions) -> Bool {
+// On no track does `rival` start a step from `at` on, or come to its end, before `free`.
+spec fn is_no_earlier(script: Script, rival: Layout, at: Int, free: Positions) -> Bool {
   every track: Track {
-    free[Int(track)] <= if at < @starts.size { @starts[at][Int(track)] } else { @length }
+    free[Int(track)] <= rival.length and every later in at..rival.spans.size {
+      if script.steps[later].is_written_for(track) {
+        free[Int(track)] <= rival.spans[later][Int(track)].from
+      }
+    }
   }
 }
 
