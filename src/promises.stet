@@ -1,8 +1,9 @@
 // The rules in NOTES.md, stated from the pupil's side. Nothing here runs.
+import ./cues
 import ./layout { Layout }
 import ./mechanism { Motor, Track }
-import ./script { is_next_on }
-import ./tape { Tape }
+import ./script { is_next_on, pauses_before }
+import ./tape { Pause, Tape }
 import ./toy { Presses }
 
 // `reply` is whatever follows the pause on the chosen track. Script claims that something does.
@@ -83,4 +84,48 @@ pub proof fn a_tape_keeps_the_rules(tape: Tape, layout: Layout) {
   }
 
   claim layout.keeps_the_rules(tape.script)
+}
+
+// The studio records from the cues, and a pupil's script finds its lamps in `Tape.pauses`.
+pub proof fn a_pause_is_cued_in_full_with_its_lamp(
+  tape: Tape,
+  pause: Size,
+  track: Track,
+  motor: Motor,
+) {
+  require tape.script.steps.get(pause) is some(step) and step.kind is :pause
+  require motor.speed <= tape.script.tolerance.fastest
+
+  claim any cue in cues.on_track(tape, track) {
+    cue.content is :pause(lamp)
+      and lamp == pauses_before(tape.script.steps, pause) + 1
+      and tape.pauses().get(lamp - 1) == Pause { from: cue.from, to: cue.to }
+      and motor.time_at(cue.to) - motor.time_at(cue.from) >= tape.script.steps[pause].length
+  }
+
+  thinking_time_is_never_cut(tape, pause, track, motor)
+}
+
+pub proof fn a_passage_is_cued_whole_on_just_its_tracks(tape: Tape, passage: Size, track: Track) {
+  require passage < tape.script.steps.size
+
+  spec step = tape.script.steps[passage]
+  spec sheet = cues.on_track(tape, track)
+  claim step.is_spoken_on(track) == any cue in sheet { cue.content == :passage(passage) }
+  claim every cue in sheet {
+    if cue.content == :passage(passage) { cue.to - cue.from == step.length }
+  }
+}
+
+pub proof fn passages_are_cued_once_and_in_order(tape: Tape, track: Track, one: Size, next: Size) {
+  spec sheet = cues.on_track(tape, track)
+
+  require one < next < sheet.size
+
+  claim sheet[one].to <= sheet[next].from
+  claim if sheet[one].content is :passage(earlier) and sheet[next].content is :passage(later) {
+    earlier < later
+  }
+
+  cues.never_overlap(sheet, one, next)
 }

@@ -53,6 +53,11 @@ pub spec fn is_answered(steps: [Step], pause: Int, track: Track) -> Bool {
   }
 }
 
+// The lamps are numbered from 1, so a pause at step `at` has the lamp after this one.
+pub spec fn pauses_before(steps: [Step], at: Int) -> Int {
+  steps[..at].count(step => step.kind is :pause)
+}
+
 pub type Script { pub readonly steps: List<Step>, pub readonly tolerance: Tolerance }
   // After a pause, the next thing on each track is a reply or a hint that was written for it.
   claim every at, step in @steps {

@@ -6,7 +6,7 @@
 import ./layout { Layout }
 import ./mechanism { Tolerance, Track }
 import ./millis { Millis, max_millis }
-import ./script { Script, Step }
+import ./script { Script, Step, pauses_before }
 
 // A position on each of tracks A to D.
 pub type Positions = [Millis; 4]
@@ -146,12 +146,28 @@ pub data Pause { from: Millis, to: Millis }
 
 // Returns the answer pauses in order. These are the positions at which the lamp is lit.
 pub fn Tape.pauses(self) -> List<Pause> {
+  claim result.size == pauses_before(@script.steps, @script.steps.size)
+  claim every at, step in @script.steps {
+    if step.kind is :pause { @is_listed(at, result) }
+  }
+
   var pauses = List<Pause>()
   for at, step in @script.steps {
+    invariant pauses.size == pauses_before(@script.steps, at)
+    invariant every done in 0..at {
+      if @script.steps[done].kind is :pause { @is_listed(done, pauses) }
+    }
+
     if step.kind is :pause {
       pauses.push(Pause { from: @start(at, :a), to: @end(at, :a) })
     }
   }
 
   pauses
+}
+
+pub spec fn Tape.is_listed(self, at: Int, pauses: [Pause]) -> Bool {
+  pauses.get(pauses_before(@script.steps, at)) is some(pause) and every track: Track {
+    pause.from == @start(at, track) and pause.to == @end(at, track)
+  }
 }
