@@ -2,6 +2,7 @@
 import ./cues
 import ./layout { Layout }
 import ./mechanism { Motor, Track }
+import ./millis { Millis }
 import ./script { is_next_on, pauses_before }
 import ./tape { Pause, Tape }
 import ./toy { Presses }
@@ -20,12 +21,12 @@ pub proof fn a_press_in_a_pause_gets_its_whole_reply(
   require tape.script.steps.get(pause) is some(step) and step.kind is :pause
   require is_next_on(tape.script.steps, button, pause, reply)
 
-  // The pupil presses while the lamp is lit, and then leaves the buttons alone to listen.
+  // The pupil presses while the lamp is lit, and then leaves the other buttons alone to listen.
   require press < presses.size and presses[press].track == button
   require motor.time_at(tape.start(pause, button)) <= presses[press].time
   require presses[press].time < motor.time_at(tape.end(pause, button))
   require every later in press + 1..presses.size {
-    presses[later].time >= motor.time_at(tape.end(reply, button))
+    presses[later].track == button or presses[later].time >= motor.time_at(tape.end(reply, button))
   }
 
   claim tape.script.steps[reply].kind is :reply(buttons) | :hint(buttons) and buttons[Int(button)]
@@ -35,6 +36,48 @@ pub proof fn a_press_in_a_pause_gets_its_whole_reply(
 
   tape.keeps_order(pause, reply, button)
   prove toy.is_held_through(tape, motor, presses, press, reply)
+}
+
+// `until` is any position up to which the pupil keeps to that button, such as the next pause.
+pub proof fn a_press_in_a_pause_gets_just_its_own_branch(
+  tape: Tape,
+  motor: Motor,
+  presses: Presses,
+  press: Size,
+  button: Track,
+  pause: Size,
+  until: Millis,
+) {
+  spec steps = tape.script.steps
+
+  require motor.speed <= tape.script.tolerance.fastest
+  require steps.get(pause) is some(step) and step.kind is :pause
+  require press < presses.size and presses[press].track == button
+  require presses[press].time < motor.time_at(tape.end(pause, button))
+  require every later in press + 1..presses.size {
+    presses[later].track == button or presses[later].time >= motor.time_at(until)
+  }
+
+  claim every at in pause + 1..steps.size {
+    if steps[at].is_spoken_on(button) and tape.end(at, button) <= until {
+      any part in toy.play(tape, motor, presses) {
+        part.step == at and part.to - part.from == steps[at].length
+      }
+    }
+  }
+
+  claim every part in toy.play(tape, motor, presses) {
+    if part.to > tape.start(pause, button) and part.from < until {
+      part.track == button and part.step > pause and steps[part.step].is_spoken_on(button)
+    }
+  }
+
+  prove every part in toy.play(tape, motor, presses) {
+    if part.to > tape.start(pause, button) and part.from < until { part.track == button }
+  } by {
+    nobody_speaks_in_a_pause(tape, pause, button, part.step, part.track)
+    toy.stays_down(tape, motor, presses, press, part)
+  }
 }
 
 pub proof fn tracks_reach_a_question_together(

@@ -4,6 +4,8 @@ import ./mechanism { Motor, Time, Track }
 import ./millis { Millis }
 import ./tape { Tape }
 
+part proofs/toy
+
 pub data Press { time: Millis, track: Track }
 pub type Presses = List<Press> where every at in 1..it.size { it[at - 1].time <= it[at].time }
 
@@ -18,6 +20,7 @@ data Stretch { track: Track, from: Int, to: Int, since: Time }
 pub const first_track = Track.a
 
 pub fn play(tape: Tape, motor: Motor, presses: Presses) -> List<Heard> {
+  claim never panics
   claim every press in 0..presses.size {
     every at in 0..tape.starts.size {
       if is_held_through(tape, motor, presses, press, at) {
@@ -26,10 +29,23 @@ pub fn play(tape: Tape, motor: Motor, presses: Presses) -> List<Heard> {
     }
   }
 
+  // All that is heard is from the chosen track, and nothing is heard twice.
+  claim every part in result {
+    is_on_tape(tape, part) and is_chosen(tape, motor, presses, part)
+  }
+
+  claim is_in_order(result)
+
   var heard = List<Heard>()
   all = stretches(tape, motor, presses)
   for done, stretch in all {
     invariant every earlier in 0..done { has_all_within(tape, all[earlier], heard) }
+    invariant every part in heard {
+      is_on_tape(tape, part) and is_chosen(tape, motor, presses, part)
+    }
+
+    invariant is_in_order(heard)
+    invariant every later in done..all.size { ends_by(heard, all[later].from) }
 
     listen(tape, motor, stretch, edit heard)
   }
@@ -37,8 +53,8 @@ pub fn play(tape: Tape, motor: Motor, presses: Presses) -> List<Heard> {
   heard
 }
 
-// This press selects a track that has passage `at` on it, in time for its start, and no button is
-// pressed after that until it ends.
+// This press selects a track that has passage `at` on it, in time for its start, and no other
+// button is pressed after that until it ends.
 pub spec fn is_held_through(
   tape: Tape,
   motor: Motor,
@@ -50,7 +66,7 @@ pub spec fn is_held_through(
   tape.script.steps[at].is_spoken_on(track)
     and switched_at(tape, motor, presses[press]) <= tape.start(at, track)
     and every later in press + 1..presses.size {
-      motor.position_at(presses[later].time) >= tape.end(at, track)
+      presses[later].track == track or motor.position_at(presses[later].time) >= tape.end(at, track)
     }
 }
 
@@ -61,6 +77,49 @@ pub spec fn has_whole(tape: Tape, heard: [Heard], at: Int, track: Track) -> Bool
       and part.from == tape.start(at, track)
       and part.to == tape.end(at, track)
   }
+}
+
+// The part is some of a passage that was written for its track.
+pub spec fn is_on_tape(tape: Tape, part: Heard) -> Bool {
+  part.step < tape.starts.size
+    and tape.script.steps[part.step].is_spoken_on(part.track)
+    and tape.start(part.step, part.track) <= part.from < part.to <= tape.end(part.step, part.track)
+}
+
+pub spec fn is_chosen(tape: Tape, motor: Motor, presses: [Press], part: Heard) -> Bool {
+  is_selected(tape, motor, presses, part.track, part.from, part.to)
+}
+
+// Between these positions no other button is down, and the speaker isn't mute for a change of
+// track.
+pub spec fn is_selected(
+  tape: Tape,
+  motor: Motor,
+  presses: [Press],
+  track: Track,
+  from: Int,
+  to: Int,
+) -> Bool {
+  is_only_button_down = every count in 0..=presses.size {
+    is_over = count < presses.size and motor.position_at(presses[count].time) <= from
+    is_to_come = count > 0 and motor.position_at(presses[count - 1].time) >= to
+    down_after(presses, count) == track or is_over or is_to_come
+  }
+
+  is_only_button_down and every at, press in presses {
+    if press.track != down_after(presses, at) {
+      switched_at(tape, motor, press) <= from or motor.position_at(press.time) >= to
+    }
+  }
+}
+
+// Returns the button that is down after the first `count` presses.
+pub spec fn down_after(presses: [Press], count: Int) -> Track {
+  if count == 0 { :a } else { presses[count - 1].track }
+}
+
+pub spec fn is_in_order(heard: [Heard]) -> Bool {
+  every at in 1..heard.size { heard[at - 1].to <= heard[at].from }
 }
 
 fn is_spoken(tape: Tape, at: Int, track: Track) -> Bool {
@@ -78,11 +137,36 @@ fn stretches(tape: Tape, motor: Motor, presses: Presses) -> List<Stretch> {
     any stretch in result { serves(tape, motor, presses, press, stretch) }
   }
 
+  claim every stretch in result {
+    is_selected(tape, motor, presses, stretch.track, stretch.from, stretch.to)
+  }
+
+  claim every at, stretch in result { are_over_by(result[..at], stretch.from) }
+
   var finished = List<Stretch>()
   var current = Stretch { track: first_track, from: 0, to: tape.length, since: 0 }
   for done, press in presses {
     invariant current.to == tape.length
     invariant done == presses.size or current.from <= switched_at(tape, motor, presses[done])
+    invariant current.track == down_after(presses, done)
+    invariant every earlier in 0..done {
+      if down_after(presses, earlier) != current.track {
+        motor.position_at(presses[earlier].time) <= current.from
+      }
+    }
+
+    invariant every earlier in 0..done {
+      if presses[earlier].track != down_after(presses, earlier) {
+        switched_at(tape, motor, presses[earlier]) <= current.from
+      }
+    }
+
+    invariant every stretch in finished {
+      is_selected(tape, motor, presses, stretch.track, stretch.from, stretch.to)
+    }
+
+    invariant are_over_by(finished, current.from)
+    invariant every at, stretch in finished { are_over_by(finished[..at], stretch.from) }
 
     // The buttons latch, so pressing the one that is down does nothing.
     if press.track == current.track { continue }
@@ -95,30 +179,11 @@ fn stretches(tape: Tape, motor: Motor, presses: Presses) -> List<Stretch> {
   finished
 }
 
-// The stretch plays this press's track, from when it has switched until a later press or the end.
-spec fn serves(tape: Tape, motor: Motor, presses: [Press], press: Int, stretch: Stretch) -> Bool {
-  stretch.track == presses[press].track
-    and stretch.from <= switched_at(tape, motor, presses[press])
-    and (stretch.to == tape.length or any later in press + 1..presses.size {
-      stretch.to == motor.position_at(presses[later].time)
-    })
-}
-
-spec fn has_all_within(tape: Tape, stretch: Stretch, heard: [Heard]) -> Bool {
-  every at in 0..tape.starts.size {
-    if is_within(tape, at, stretch) { has_whole(tape, heard, at, stretch.track) }
-  }
-}
-
-spec fn is_within(tape: Tape, at: Int, stretch: Stretch) -> Bool {
-  tape.script.steps[at].is_spoken_on(stretch.track)
-    and stretch.from <= tape.start(at, stretch.track)
-    and tape.end(at, stretch.track) <= stretch.to
-}
-
 fn listen(tape: Tape, motor: Motor, stretch: Stretch, edit heard: List<Heard>) {
   claim has_all_within(tape, stretch, heard)
   claim every earlier in old heard { heard.has(earlier) }
+  claim every part in heard { (old heard).has(part) or is_from(tape, stretch, part) }
+  claim if is_in_order(old heard) and ends_by(old heard, stretch.from) { is_in_order(heard) }
 
   track = stretch.track
 
@@ -127,6 +192,12 @@ fn listen(tape: Tape, motor: Motor, stretch: Stretch, edit heard: List<Heard>) {
   for at in max(started - 1, 0)..tape.starts.size {
     invariant every done in 0..at {
       if is_within(tape, done, stretch) { has_whole(tape, heard, done, track) }
+    }
+
+    invariant every part in heard { (old heard).has(part) or is_from(tape, stretch, part) }
+    invariant if is_in_order(old heard) and ends_by(old heard, stretch.from) {
+      is_in_order(heard)
+        and (at >= tape.starts.size or ends_by(heard, max(tape.start(at, track), stretch.from)))
     }
 
     if tape.start(at, track) >= stretch.to { break }
