@@ -53,6 +53,42 @@ pub spec fn is_answered(steps: [Step], pause: Int, track: Track) -> Bool {
   }
 }
 
+spec fn are_all_answered(steps: [Step]) -> Bool {
+  every at, step in steps {
+    every track: Track {
+      if step.kind is :pause { is_answered(steps, at, track) }
+    }
+  }
+}
+
+// There's a question, and each has a pause, which comes before its replies and hints.
+spec fn is_conversation(steps: [Step]) -> Bool {
+  has_question_before(steps, steps.size)
+    and not is_open(steps, steps.size)
+    and every at in 0..steps.size { is_in_turn(steps, at) }
+}
+
+spec fn is_in_turn(steps: [Step], at: Int) -> Bool {
+  match steps[at].kind {
+    :say => true
+    :ask => not is_open(steps, at)
+    :pause => has_question_before(steps, at)
+    :reply(_) | :hint(_) => has_question_before(steps, at) and not is_open(steps, at)
+  }
+}
+
+spec fn has_question_before(steps: [Step], at: Int) -> Bool {
+  any question in 0..at { steps[question].kind is :ask }
+}
+
+// Before step `at`, a question has been asked that hasn't had its pause.
+spec fn is_open(steps: [Step], at: Int) -> Bool {
+  any question in 0..at {
+    steps[question].kind is :ask
+      and every since in question + 1..at { steps[since].kind is not :pause }
+  }
+}
+
 // The lamps are numbered from 1, so a pause at step `at` has the lamp after this one.
 pub spec fn pauses_before(steps: [Step], at: Int) -> Int {
   steps[..at].count(step => step.kind is :pause)
@@ -60,11 +96,7 @@ pub spec fn pauses_before(steps: [Step], at: Int) -> Int {
 
 pub type Script { pub readonly steps: List<Step>, pub readonly tolerance: Tolerance }
   // After a pause, the next thing on each track is a reply or a hint that was written for it.
-  claim every at, step in @steps {
-    every track: Track {
-      if step.kind is :pause { is_answered(@steps, at, track) }
-    }
-  }
+  claim are_all_answered(@steps)
 
 pub type Flaw =
   | no_questions
@@ -76,6 +108,7 @@ pub type Flaw =
 pub data Flawed { flaw: Flaw, line: Int? }
 
 pub fn Script.new(take steps: List<Step>, tolerance: Tolerance = Tolerance {}) -> Script {
+  claim succeeds == (is_conversation(old steps) and are_all_answered(old steps))
   claim if succeeds { result.steps == old steps and result.tolerance == tolerance }
 
   check_order(steps)
@@ -84,9 +117,15 @@ pub fn Script.new(take steps: List<Step>, tolerance: Tolerance = Tolerance {}) -
 }
 
 fn check_order(steps: [Step]) {
+  claim succeeds == is_conversation(steps)
+
   var has_question = false
   var open_question: Int? = none  // the line of a question that hasn't had its pause yet
-  for step in steps {
+  for at, step in steps {
+    invariant has_question == has_question_before(steps, at)
+    invariant (open_question is not none) == is_open(steps, at)
+    invariant every done in 0..at { is_in_turn(steps, done) }
+
     match step.kind {
       :say => {}
       :ask => {
@@ -112,11 +151,7 @@ fn check_order(steps: [Step]) {
 }
 
 fn check_answers(steps: [Step]) {
-  claim succeeds == every at, step in steps {
-    every track: Track {
-      if step.kind is :pause { is_answered(steps, at, track) }
-    }
-  }
+  claim succeeds == are_all_answered(steps)
 
   for at, step in steps {
     if step.kind is not :pause { continue }
