@@ -41,35 +41,70 @@ test "a slow motor's sound starts when the track has switched, between two posit
   expect heard[0] == Heard { step: 0, track: :b, from: 1, to: 1000, time: 199 }
 }
 
-// Runs the toy a millisecond at a time, and returns the position, track and step of each sound.
-fn tick_by_tick(tape: Tape, speed: Int, presses: [Press]) -> List<(Int, Track, Int)> {
-  var sounds = List<(Int, Track, Int)>()
-  var down = Track.a, mute_for = 0, hundredths = 0, position = 0, time = 0
+// One position of tape that came out of the speaker, and the time at which it began to.
+data Sound { position: Int, track: Track, step: Int, time: Int }
+
+// Runs the toy a millisecond at a time.
+fn tick_by_tick(tape: Tape, speed: Int, presses: [Press]) -> List<Sound> {
+  var sounds = List<Sound>()
+  var down = Track.a, mute_for = 0, hundredths = 0, position = 0, time = 0, began = 0, pressed = 0
   while position < tape.length {
-    for press in presses {
-      if press.time == time and press.track != down {
+    while presses.get(pressed) is some(press) and press.time == time {
+      if press.track != down {
         down = press.track
         mute_for = tape.script.tolerance.switch_time
+        began = time
       }
+
+      pressed += 1
     }
 
     hundredths += speed
     while hundredths >= 100 {
       for at, step in tape.script.steps {
+        if step.kind is :reply(chosen) | :hint(chosen) and not chosen[Int(down)] { continue }
         offset = position - tape.starts[at][Int(down)]
-        is_playing = step.kind is not :pause and step.is_on(down) and 0 <= offset < step.length
-        if is_playing and mute_for == 0 { sounds.push((position, down, at)) }
+        is_playing = step.kind is not :pause and 0 <= offset < step.length
+        if is_playing and mute_for == 0 {
+          sounds.push(Sound { position, track: down, step: at, time: began })
+        }
       }
 
       hundredths -= 100
       position += 1
+      began = time + 1
     }
 
-    if mute_for > 0 { mute_for -= 1 }
     time += 1
+    if mute_for > 0 {
+      mute_for -= 1
+      began = time
+    }
   }
 
   sounds
+}
+
+// Each press comes its gap after the one before.
+fn check_against_ticks(sketch: Sketch, speed: Speed, gaps: [(Int, Track)]) {
+  var presses = List<Press>()
+  for (gap, track) in gaps {
+    presses.push(Press { time: (presses.last()?.time else 0) + gap, track })
+  }
+
+  tape = lay_out(sketch.script())
+  sounds = tick_by_tick(tape, speed, presses)
+  var matched = 0
+  for part in play(tape, Motor { speed }, presses) {
+    expect sounds.get(matched)?.time == part.time
+    for position in part.from..part.to {
+      sound = sounds.get(matched) else panic("the model is silent at {position}")
+      expect (sound.position, sound.track, sound.step) == (position, part.track, part.step)
+      matched += 1
+    }
+  }
+
+  expect matched == sounds.size
 }
 
 type Gap = Int where 0 <= it <= 25
@@ -80,16 +115,14 @@ test "agrees with a toy that is run tick by tick" (
   speed: NearNormal,
   gaps: List<(Gap, Track)>,
 ) {
-  var presses = List<Press>()
-  for (gap, track) in gaps {
-    presses.push(Press { time: (presses.last()?.time else 0) + gap, track })
-  }
+  check_against_ticks(sketch, speed, gaps.map(((gap, track)) => (Int(gap), track)))
+}
 
-  tape = lay_out(sketch.script())
-  var sounds = List<(Int, Track, Int)>()
-  for part in play(tape, Motor { speed }, presses) {
-    for position in part.from..part.to { sounds.push((position, part.track, part.step)) }
-  }
-
-  expect sounds == tick_by_tick(tape, speed, presses)
+// Each gap is up to 25 positions, so that the presses fall all along the tape at any speed.
+test "agrees with it on the slowest and fastest motors too" (
+  sketch: Sketch,
+  speed: Speed,
+  gaps: List<(u8, Track)>,
+) {
+  check_against_ticks(sketch, speed, gaps.map(((gap, track)) => (Int(gap) * 10 / speed, track)))
 }
