@@ -80,6 +80,15 @@ test "play prints what each pupil hears" with scenarios {
   })
 }
 
+test "each pupil starts with the tape rewound and A down" with scenarios {
+  with_tool(() => {
+    write_file("class", "pupil P\npress C 1 after lamp 1")
+    alone = run_command("play quiz class").stdout
+    write_file("class", "pupil P\npress C 1 after lamp 1\n".repeat(3))
+    expect run_command("play quiz class") == CommandResult { stdout: "{alone}\n{alone}\n{alone}" }
+  })
+}
+
 test "a motor that is faster than the quiz allows for can clip a reply" with scenarios {
   with_tool(() => {
     write_file("class", "pupil P\nmotor 200%\npress B 1.999 after lamp 1\npress C at 4")

@@ -37,6 +37,7 @@ test "names the mistake" {
   expect mistake_in("pupil P\nshout") == `2: expected pupil, motor or press, but found "shout"`
   expect mistake_in("pupil P\npress E at 1") == `2: expected A, B, C or D, but found "E"`
   expect mistake_in("pupil P\npress A 1") == `2: expected "after lamp", but the line ended`
+  expect mistake_in("pupil P\npress A 1 after 2") == `2: expected "after lamp", but found "2"`
   expect mistake_in("pupil P\nmotor 0%") == `2: expected a speed from 1% to 1000%, but found "0%"`
   expect mistake_in("pupil P\npress A 1000000000 after lamp 1")
     == "2: this press is more than 31 years away"

@@ -14,7 +14,8 @@ awk 'BEGIN {
 
 # Each question takes 3 + 4 + 0.1 + 7 seconds.
 "$PROGRAM" cues quiz > out
-tail -n 1 out | grep -qF 'The tape plays for 23500:00.000,'
+tail -n 1 out | grep -qxF 'The tape plays for 23500:00.000, and is 67151.25 m long.'
+test "$(grep -cxF '23499:48.900 23499:52.900  (answer pause, lamp 100000)' out)" = 4
 
 "$PROGRAM" map quiz > out
 grep -qxF 'Question 100000, 23499:45.900 to 23500:00.000' out
