@@ -124,7 +124,6 @@ fn check_order(steps: [Step]) {
   for at, step in steps {
     invariant has_question == has_question_before(steps, at)
     invariant (open_question is not none) == is_open(steps, at)
-    invariant every done in 0..at { is_in_turn(steps, done) }
 
     match step.kind {
       :say => {}

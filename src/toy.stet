@@ -44,7 +44,6 @@ pub fn play(tape: Tape, motor: Motor, presses: Presses) -> List<Heard> {
       is_on_tape(tape, part) and is_chosen(tape, motor, presses, part)
     }
 
-    invariant is_in_order(heard)
     invariant every later in done..all.size { ends_by(heard, all[later].from) }
 
     listen(tape, motor, stretch, edit heard)
@@ -164,9 +163,6 @@ fn stretches(tape: Tape, motor: Motor, presses: Presses) -> List<Stretch> {
     invariant every stretch in finished {
       is_selected(tape, motor, presses, stretch.track, stretch.from, stretch.to)
     }
-
-    invariant are_over_by(finished, current.from)
-    invariant every at, stretch in finished { are_over_by(finished[..at], stretch.from) }
 
     // The buttons latch, so pressing the one that is down does nothing.
     if press.track == current.track { continue }

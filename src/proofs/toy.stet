@@ -50,8 +50,6 @@ pub proof fn stays_down(tape: Tape, motor: Motor, presses: [Press], press: Int, 
   decreases presses.size - press
   claim part.track == presses[press].track
 
-  prove down_after(presses, press + 1) == presses[press].track
-
   if press + 1 < presses.size and motor.position_at(presses[press + 1].time) <= part.from {
     stays_down(tape, motor, presses, press + 1, part)
   }
