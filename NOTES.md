@@ -14,12 +14,15 @@
 
 ## Rules that must always hold
 1. Whichever button I press during an answer pause, even at its last moment, I hear the whole reply
-   that was written for that button.
+   that was written for that button, and nothing from another track.
 2. All four tracks reach each question at exactly the same position.
 3. Nobody speaks, on any track, during an answer pause.
 4. I get all the thinking time that the author wrote, even on a toy that runs fast.
 5. Every passage is on each track that it was written for, whole and in the written order.
 6. No tape that keeps these rules is shorter.
+
+The studio records from the cue sheet, so the sheet has to keep these rules too, and to number the
+lamps as a pupil's script does.
 
 ## Other rules
 - Questions are never reordered, and a passage is never split or dropped to save tape.
@@ -27,9 +30,12 @@
 - Presses at the same time happen in the order that they were written in.
 - A press outside a pause still changes the track. The transcript says how much of each passage was
   missed, in seconds of tape. A press after the motor has stopped is listed, and does nothing.
+- A transcript lists a sound at the first millisecond at which the tape has reached it and the
+  track has switched.
 - Padding goes at the end of a track's passages, just before the next question or pause.
 - Times are whole milliseconds. A fourth decimal, or a length of zero, is refused.
 - A time or a tape of more than a billion seconds (31 years) is refused, and so is a speed that
   isn't a whole percentage from 1 to 1000. These limits only keep the arithmetic in range.
 - If a quiz gives a setting twice, the later one counts.
-- Files are UTF-8. Outside comments, a control character other than a tab is refused.
+- Files are UTF-8, and one that isn't counts as a failed read. Lines end with LF or CR LF. Outside
+  comments, a control character other than a tab is refused.
