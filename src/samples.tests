@@ -1,5 +1,4 @@
 // Short ways to write scripts in tests.
-import arrays
 import ./mechanism { Tolerance, TopSpeed, Track }
 import ./millis { Millis }
 import ./script { Buttons, Kind, Script, Step }
@@ -61,7 +60,9 @@ fn add_round(edit steps: List<Step>, round: Round) {
   if round.lead_in is some(length) { steps.push(say(length)) }
   steps.push(pause(round.pause))
   for index, response in round.responses {
-    steps.push(response.step(arrays.map(round.choices, choice => choice == index)))
+    var chosen = [false; 4]
+    for button, choice in round.choices { chosen[button] = choice == index }
+    steps.push(response.step(chosen))
   }
 
   for extra in round.extras {
