@@ -142,6 +142,16 @@ test "a mistake in a later pupil leaves no partial output" with scenarios {
   })
 }
 
+test "a comment can't hide the line after a lone carriage return" with scenarios {
+  with_tool(() => {
+    message = "the comment has a line break that isn't LF or CR LF"
+    write_file("bad", "{quiz}\n# Two\rask 3 Three and three?\rpause 4\rreply ABCD 1 Six.\r")
+    expect run_command("cues bad") == refusal("bad:7: {message}")
+    write_file("class", "pupil Amina\n# He guesses.\rpupil Juma\npress B at 4")
+    expect run_command("play quiz class") == refusal("class:2: {message}")
+  })
+}
+
 test "a bad command line or an unreadable file exits with 2" with scenarios {
   with_tool(() => {
     expect run_command("cues x")
