@@ -37,5 +37,6 @@ lamps as a pupil's script does.
 - A time or a tape of more than a billion seconds (31 years) is refused, and so is a speed that
   isn't a whole percentage from 1 to 1000. These limits only keep the arithmetic in range.
 - If a quiz gives a setting twice, the later one counts.
-- Files are UTF-8, and one that isn't counts as a failed read. Lines end with LF or CR LF. Outside
-  comments, a control character other than a tab is refused.
+- Files are UTF-8, and one that isn't counts as a failed read. Lines end with LF or CR LF, and any
+  other line break, such as a lone CR, is refused even in a comment.
+- Outside comments, a control character other than a tab is refused.

@@ -34,7 +34,7 @@ test "reads every kind of line, with either line ending" {
 
 const one_question = "ask 1 Why?\npause 1\nreply ABCD 1 No"
 
-test "ignores a byte-order mark, blanks around a line, and anything in a comment" {
+test "ignores a byte-order mark, blanks around a line, and an escape code in a comment" {
   quiz = parse("\u{feff} \t# \u{1b}[2J\n \t\n\t say 1 Hi \t\n{one_question}")
   expect quiz.steps[0] == Step { kind: :say, length: 1000, words: "Hi", line: 3 }
 }

@@ -13,7 +13,15 @@ const blank = ascii_set(" \t")
 pub fn each_line(text: Str, handle: fn(edit Line) fails Mistake) {
   for index, raw in text.lines() {
     var line = Line { number: index + 1, rest: raw.trim_chars(blank) }
-    if line.rest.is_empty() or line.rest.starts_with("#") { continue }
+    if line.rest.is_empty() { continue }
+    if line.rest.starts_with("#") {
+      // An editor would show the rest as a line of its own, so it mustn't be dropped quietly.
+      if has_line_break(line.rest) {
+        fail line.mistake("the comment has a line break that isn't LF or CR LF")
+      }
+
+      continue
+    }
 
     // Any part of a line may be printed later.
     if has_control_character(line.rest) { fail line.mistake("the line has a control character") }
@@ -21,6 +29,15 @@ pub fn each_line(text: Str, handle: fn(edit Line) fails Mistake) {
     handle(edit line)
     if not line.rest.is_empty() { fail line.expected("the end of the line", line.rest) }
   }
+}
+
+// These are Unicode's line breaks, apart from LF.
+fn has_line_break(text: Str) -> Bool {
+  for character in text.chars {
+    if character is '\r' | '\u{b}' | '\u{c}' | '\u{85}' | '\u{2028}' | '\u{2029}' { return true }
+  }
+
+  false
 }
 
 fn has_control_character(text: Str) -> Bool {
