@@ -108,6 +108,36 @@ test "a slow motor doesn't shorten the switch, or wait for a repeated press" wit
   })
 }
 
+test "a late press can skip a shared passage, or hear it again on another track" with scenarios {
+  with_tool(() => {
+    write_file("class", "pupil P\npress B at 9.2")
+    expect run_command("play quiz class").stdout.lines()[4..] == [
+      "  0:07.100  [A] reply No, four. (without the last 0.4 s)",
+      "  0:09.200      presses B",
+      "  0:10.600      motor stops",
+    ]
+
+    write_file("class", "pupil P\npress B at 4\npress A at 9.5")
+    expect run_command("play quiz class").stdout.lines()[6..] == [
+      "  0:08.100  [B] say   Bye.",
+      "  0:09.500      presses A",
+      "  0:09.600  [A] say   Bye.",
+      "  0:10.600      motor stops",
+    ]
+  })
+}
+
+test "a press during a question lists it once for each track" with scenarios {
+  with_tool(() => {
+    write_file("class", "pupil P\npress B at 1")
+    expect run_command("play quiz class").stdout.lines()[1..4] == [
+      "  0:00.000  [A] ask   Two and two? (without the last 2 s)",
+      "  0:01.000      presses B",
+      "  0:01.100  [B] ask   Two and two? (without the first 1.1 s)",
+    ]
+  })
+}
+
 test "a press after the motor has stopped is listed, and does nothing" with scenarios {
   with_tool(() => {
     write_file("class", "pupil P")
