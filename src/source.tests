@@ -46,15 +46,24 @@ fn check_all_or_refused(
   expect found == lines.count(((look, _)) => look is :content)
 }
 
-test "a quiz has every step that an editor shows, or is refused" (lines: List<(Look, Ending)>) {
+fn check_both_formats(lines: [(Look, Ending)]) {
   check_all_or_refused(lines, "say 1 Hi", text => {
     quiz = quiz_file.parse("ask 1 Why?\npause 1\nreply ABCD 1 No\n{text}")
     quiz.steps.count(step => step.kind is :say)
   })
-}
 
-test "a pupil has every press that an editor shows, or is refused" (lines: List<(Look, Ending)>) {
   check_all_or_refused(lines, "press B at 1", text => {
     pupils_file.parse("pupil P\n{text}", [])[0].presses.size
   })
+}
+
+test "every line that an editor shows is read, or the file is refused" (
+  lines: List<(Look, Ending)>,
+) {
+  check_both_formats(lines)
+}
+
+// In a long file, one line that is refused can cover for another that is dropped.
+test "no kind of line, with any ending, hides the next" {
+  check_both_formats([(each(Look.all), each(Ending.all)), (:content, :lf)])
 }
