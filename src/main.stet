@@ -32,7 +32,7 @@ fn load<T: Owned>(file: cli.File, parse: fn(Str) -> T fails Mistake) -> T {
 }
 
 fn compile(quiz: Str) -> Tape {
-  script = quiz_file.parse(quiz)
+  script = quiz_file.parse(quiz).script
   lay_out(script) catch e {
     fail Mistake { line: e.line, message: "the tape would play for more than 31 years" }
   }

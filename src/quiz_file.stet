@@ -1,26 +1,60 @@
 // Reads a quiz from its text. README.md describes the format.
 import ./mechanism { Tolerance, TopSpeed, Track }
+import ./millis { Millis }
+import ./quiz { Announcement, Quiz }
 import ./script { Buttons, Flaw, Kind, Script, Step }
 import ./source { Line, Mistake }
 
-pub fn parse(text: Str) -> Script {
-  var steps = List<Step>(), tolerance = Tolerance {}
+const keywords = "say, ask, pause, reply, hint, keep, switch, fastest, cassette, opening or closing"
+
+pub fn parse(text: Str) -> Quiz {
+  var steps = List<Step>(), tolerance = Tolerance {}, capacity: Millis? = none
+  var opening: Announcement? = none, closing: Announcement? = none
+  var has_question = false
+  var open_keep: Int? = none  // the line of a `keep` that hasn't had its question yet
   source.each_line(text, (edit line) => {
     keyword = line.word()
 
     // A setting halfway down would look as if it applied only from there on.
-    if keyword is "switch" | "fastest" and not steps.is_empty() {
+    is_setting = keyword is "switch" | "fastest" | "cassette" | "opening" | "closing"
+    if is_setting and not steps.is_empty() {
       fail line.mistake("\"{keyword}\" applies to the whole tape, so it has to be at the top")
     }
 
     match keyword {
       "switch" => tolerance.switch_time = line.time()
       "fastest" => tolerance.fastest = read_top_speed(edit line)
-      else => steps.push(read_step(keyword, edit line))
+      "cassette" => capacity = read_length(edit line)
+      "opening" => opening = read_step("say", edit line)
+      "closing" => closing = read_step("say", edit line)
+      "keep" => {
+        if open_keep is some(earlier) { fail stray_keep(earlier) }
+        if not has_question { fail line.mistake("\"keep\" needs a question before it") }
+        open_keep = line.number
+      }
+      else => {
+        var step = read_step(keyword, edit line)
+        if open_keep.take() is some(keep) {
+          if step.kind is not :ask { fail stray_keep(keep) }
+          step.is_kept = true
+        }
+
+        if step.kind is :ask { has_question = true }
+        steps.push(step)
+      }
     }
   })
 
-  Script(steps, tolerance) catch e { fail Mistake { line: e.line, message: explain(e.flaw) } }
+  if open_keep is some(keep) { fail stray_keep(keep) }
+  script = Script(steps, tolerance) catch e {
+    fail Mistake { line: e.line, message: explain(e.flaw) }
+  }
+
+  Quiz { script, capacity, opening, closing }
+}
+
+fn stray_keep(line: Int) -> Mistake {
+  Mistake { line, message: "\"keep\" needs a question straight after it" }
 }
 
 fn read_top_speed(edit line: Line) -> TopSpeed {
@@ -34,14 +68,18 @@ fn read_step(keyword: Str, edit line: Line) -> Step {
     "pause" => :pause
     "reply" => :reply(read_buttons(edit line))
     "hint" => :hint(read_buttons(edit line))
-    else => fail line.expected("say, ask, pause, reply, hint, switch or fastest", keyword)
+    else => fail line.expected(keywords, keyword)
   }
 
-  length = line.time()
-  if length == 0 { fail line.mistake("a length can't be zero") }
-
+  length = read_length(edit line)
   words = if kind is :pause { "" } else { line.remainder("the words to speak") }
   Step { kind, length, words, line: line.number }
+}
+
+fn read_length(edit line: Line) -> Millis {
+  length = line.time()
+  if length == 0 { fail line.mistake("a length can't be zero") }
+  length
 }
 
 fn read_buttons(edit line: Line) -> Buttons {

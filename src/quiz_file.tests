@@ -17,8 +17,8 @@ fn mistake_in(text: Str) -> Text {
 
 test "reads every kind of line, with either line ending" {
   quiz = parse(every_kind_of_line.replace("\n", each("\n", "\r\n")))
-  expect quiz.tolerance == Tolerance { switch_time: 200, fastest: 110 }
-  expect quiz.steps == [
+  expect quiz.script.tolerance == Tolerance { switch_time: 200, fastest: 110 }
+  expect quiz.script.steps == [
     Step { kind: :say, length: 1000, words: "Karibu, watoto!", line: 5 },
     Step { kind: :ask, length: 2500, words: "What is 7 × 8?", line: 6 },
     Step { kind: :pause, length: 5000, line: 7 },
@@ -36,18 +36,19 @@ const one_question = "ask 1 Why?\npause 1\nreply ABCD 1 No"
 
 test "ignores a byte-order mark, blanks around a line, and an escape code in a comment" {
   quiz = parse("\u{feff} \t# \u{1b}[2J\n \t\n\t say 1 Hi \t\n{one_question}")
-  expect quiz.steps[0] == Step { kind: :say, length: 1000, words: "Hi", line: 3 }
+  expect quiz.script.steps[0] == Step { kind: :say, length: 1000, words: "Hi", line: 3 }
 }
 
 test "a setting has a default, and the later of two counts" {
-  expect parse(one_question).tolerance == Tolerance { switch_time: 100, fastest: 105 }
-  expect parse("switch 2\nfastest 100%\nswitch 0\nfastest 1000%\n{one_question}").tolerance
+  expect parse(one_question).script.tolerance == Tolerance { switch_time: 100, fastest: 105 }
+  expect parse("switch 2\nfastest 100%\nswitch 0\nfastest 1000%\n{one_question}").script.tolerance
     == Tolerance { switch_time: 0, fastest: 1000 }
 }
 
 test "names the mistake in a line" {
   expect mistake_in("\nsing 1 La")
-    == `2: expected say, ask, pause, reply, hint, switch or fastest, but found "sing"`
+    == "2: expected say, ask, pause, reply, hint, keep, switch, fastest, cassette, opening or "
+      + `closing, but found "sing"`
   expect mistake_in("say Hello")
     == `1: expected a time such as 2.5 or 1:30.125, up to 31 years, but found "Hello"`
   expect mistake_in("say 0 Hello") == "1: a length can't be zero"
@@ -73,6 +74,50 @@ test "refuses bad settings" {
     == `2: "fastest" applies to the whole tape, so it has to be at the top`
   expect mistake_in("say 1 Hi\nswitch 1")
     == `2: "switch" applies to the whole tape, so it has to be at the top`
+}
+
+test "reads the settings for cassettes, and the later of two counts" {
+  plain = parse(one_question)
+  expect plain.capacity is none and plain.opening is none and plain.closing is none
+
+  earlier = "cassette 1\nopening 1 A\nclosing 1 B"
+  quiz = parse("{earlier}\nclosing 3 Swap me.\ncassette 30:00\nopening 2.5 Karibu!\n{one_question}")
+  expect quiz.capacity == 1_800_000
+  expect quiz.opening == Step { kind: :say, length: 2500, words: "Karibu!", line: 6 }
+  expect quiz.closing == Step { kind: :say, length: 3000, words: "Swap me.", line: 4 }
+  expect quiz.script.steps.size == 3
+}
+
+test "the settings for cassettes follow the rules for a passage, and are at the top" {
+  (keyword, words) = each(("cassette", ""), ("opening", "Hi"), ("closing", "Bye"))
+  expect mistake_in("{keyword} 0 {words}") == "1: a length can't be zero"
+  expect mistake_in("{keyword} 1.0001 {words}") == mistake_in("say 1.0001 Hi")
+  expect mistake_in("say 1 Hi\n{keyword} 1 {words}")
+    == "2: \"{keyword}\" applies to the whole tape, so it has to be at the top"
+}
+
+test "an opening or a closing needs words, and a cassette or a keep has none" {
+  expect mistake_in(each("opening 1", "closing 1"))
+    == "1: expected the words to speak, but the line ended"
+  expect mistake_in("cassette 30 C60") == `1: expected the end of the line, but found "C60"`
+  expect mistake_in("{one_question}\nkeep it") == `4: expected the end of the line, but found "it"`
+}
+
+test "keep marks just the next question, past comments and blank lines" {
+  quiz = parse("{one_question}\nkeep\n\n# Harder\n{one_question}\n{one_question}")
+  expect quiz.script.steps.filter(step => step.is_kept).map(step => step.line) == [7]
+}
+
+test "keep is refused at its line unless a question is next" {
+  next = each("say 1 Hi", "pause 1", "reply A 1 No", "hint A 1 No", "keep")
+  rest = each("", "{next}\n{one_question}")
+  expect mistake_in("{one_question}\nkeep\n{rest}")
+    == `4: "keep" needs a question straight after it`
+}
+
+test "keep is refused before the first question" {
+  top = each("", "say 1 Hi", "cassette 30")
+  expect mistake_in("{top}\nkeep\n{one_question}") == `2: "keep" needs a question before it`
 }
 
 test "refuses a control character anywhere in a line" {

@@ -7,7 +7,13 @@ pub type Buttons = [Bool; 4]
 
 pub type Kind = say | ask | pause | reply(Buttons) | hint(Buttons)
 
-pub data Step { kind: Kind, length: Millis, words: Text = "", line: Int = 0 } where length > 0
+pub data Step {
+  kind: Kind,
+  length: Millis,
+  words: Text = "",
+  line: Int = 0,
+  is_kept: Bool = false,  // a question that stays on the same cassette as the one before it
+} where length > 0
 
 // Only a reply or a hint is ever left off a track. Claims use this in place of `is_on`, so that a
 // slip there can't change them too.

@@ -49,7 +49,7 @@ fn check_all_or_refused(
 fn check_both_formats(lines: [(Look, Ending)]) {
   check_all_or_refused(lines, "say 1 Hi", text => {
     quiz = quiz_file.parse("ask 1 Why?\npause 1\nreply ABCD 1 No\n{text}")
-    quiz.steps.count(step => step.kind is :say)
+    quiz.script.steps.count(step => step.kind is :say)
   })
 
   check_all_or_refused(lines, "press B at 1", text => {

@@ -7,7 +7,7 @@ import ./samples { Sketch }
 import ./tape { lay_out }
 
 fn transcript_of(sketch: Sketch, pupil: Str) -> Text {
-  tape = lay_out(quiz_file.parse(sketch.file()))
+  tape = lay_out(quiz_file.parse(sketch.file()).script)
   write(tape, pupils_file.parse(pupil, tape.pauses())[0])
 }
 
