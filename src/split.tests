@@ -1,0 +1,84 @@
+import ./millis { max_millis }
+import ./plain_split
+
+test "an exact fit is allowed, and one cassette has no opening or closing" {
+  expect Runs([10, 10], 2, 2).best_split(20) == [0, 2]
+  expect Runs([10, 10], 2, 2).best_split(19) == [0, 1, 2]
+}
+
+test "cassettes come out even, and then the earlier ones take the most" {
+  expect Runs([10; 4], 0, 0).best_split(35) == [0, 2, 4]
+  expect Runs([10; 7], 0, 0).best_split(30) == [0, 3, 6, 7]
+}
+
+test "a run that is too long alone may fit on the first cassette or the last" {
+  expect Runs([1, 12, 5], 8, 0).best_split(13) == [0, 2, 3]
+  expect Runs([10, 12, 5], 1, 8).best_split(18) == [0, 1, 3]
+}
+
+test "the first run that is too long alone is blamed, even if it could have been placed" {
+  expect Runs([1, 12, 50], 8, 1).best_split(14) fails Overlong { run: 1, needs: 21 }
+  expect Runs([15], 8, 1).best_split(14) fails Overlong { run: 0, needs: 15 }
+}
+
+test "every length may be the largest" {
+  expect Runs([max_millis; 3], 0, 0).best_split(max_millis) == [0, 1, 2, 3]
+  expect Runs([1, max_millis, 1], max_millis, max_millis).best_split(max_millis) fails Overlong {
+    run: 0,
+    needs: 1_000_000_000_001,
+  }
+}
+
+fn check_against_every_split(
+  lengths: [Millis],
+  opening: Millis,
+  closing: Millis,
+  capacity: Millis,
+) {
+  runs = Runs(lengths, opening, closing)
+  expected = plain_split.choose(
+    List.filled_by(lengths.size + 1, at => at),
+    capacity,
+    (from, to) => { plain_length(lengths, opening, closing, from, to) },
+  )
+
+  cuts = runs.best_split(capacity) catch e {
+    expect expected is none
+    alone = List.filled_by(lengths.size, at => plain_length(lengths, opening, closing, at, at + 1))
+    expect alone.find_where(length => length > capacity) == e.run and alone[e.run] == e.needs
+    return
+  }
+
+  expect cuts.map(cut => Int(cut)) == expected
+}
+
+fn plain_length(lengths: [Millis], opening: Millis, closing: Millis, from: Int, to: Int) -> Int {
+  var parts = copy lengths[from..to]
+  if from != 0 { parts.push(opening) }
+  if to != lengths.size { parts.push(closing) }
+  parts.sum(part => Int(part))
+}
+
+test "agrees with trying every split, for every small quiz of four runs" {
+  (opening, closing) = (each(0, 1, 4), each(0, 1, 4))
+  for pattern in 0..81 {
+    lengths = [1, 3, 9, 27].map(place => Millis(1 + pattern / place % 3))
+    for capacity in 1..=12 {
+      check_against_every_split(lengths, opening, closing, capacity)
+    }
+  }
+}
+
+type Short = Int where 0 <= it <= 9
+type Roomy = Int where 8 <= it <= 40
+
+test "agrees with trying every split, for longer ones" (
+  first: Short,
+  more: [Short?; 9],
+  opening: Short,
+  closing: Short,
+  capacity: Roomy,
+) {
+  lengths = ([first] + more.filter_map(length => length)).map(length => Millis(length + 1))
+  check_against_every_split(lengths, opening, closing, capacity)
+}
