@@ -1,6 +1,7 @@
 // Short ways to write scripts in tests.
 import ./mechanism { Tolerance, TopSpeed, Track }
 import ./millis { Millis }
+import ./quiz { Quiz }
 import ./script { Buttons, Kind, Script, Step }
 
 fn buttons(letters: Str) -> Buttons {
@@ -94,6 +95,50 @@ pub fn Sketch.file(self) -> Text {
   }
 
   text
+}
+
+// A sketch with more questions, for cassettes. Any value of this type makes a valid quiz, though it
+// may not fit.
+pub data Course {
+  first: Sketch,
+  more: [Lesson?; 2],
+  is_kept: [Bool; 8],  // for each question, though the first can't be
+  opening: Brief?,
+  closing: Brief?,
+  capacity: Capacity,
+}
+
+pub data Lesson { first: Round, second: Round? }
+pub type Capacity = Int where 40 <= it <= 400
+
+pub fn Course.quiz(self) -> Quiz {
+  var steps = @first.script().steps
+  for lesson in @more.filter_map(lesson => lesson) {
+    add_round(edit steps, Round { ..lesson.first, is_retry: false })
+    if lesson.second is some(round) { add_round(edit steps, round) }
+  }
+
+  var questions = 0
+  for at in 0..steps.size {
+    steps[at].line = at + 1
+    steps[at].words = "p{at}"
+    if steps[at].kind is not :ask { continue }
+    steps[at].is_kept = questions > 0 and @is_kept[questions]
+    questions += 1
+  }
+
+  // A motor of up to 1000% would make most pauses too long for the cassette.
+  tolerance = Tolerance {
+    switch_time: @first.switch_time else 0,
+    fastest: 100 + @first.fastest % 50,
+  }
+
+  Quiz {
+    script: Script(steps, tolerance),
+    capacity: @capacity,
+    opening: @opening.map(length => Step { ..say(length), words: "opening" }),
+    closing: @closing.map(length => Step { ..say(length), words: "closing" }),
+  }
 }
 
 fn letters_of(chosen: Buttons) -> Text {

@@ -83,12 +83,22 @@ pub fn lay_out(take script: Script) -> Tape {
       if rival.keeps_the_rules(script) { is_no_earlier(script, rival, at, free) }
     }
 
-    start: Positions = if step.kind is :ask | :pause { [latest(free); 4] } else { free }
+    start = start_of(step, free)
     free = positions_after(step, start, script.tolerance)
     starts.push(start)
   }
 
   Tape { script, starts, length: latest(free) }
+}
+
+// Returns the length of the tape that `lay_out` would make of these steps.
+pub fn length_of(steps: [Step], tolerance: Tolerance) -> Millis {
+  var free: Positions = [0; 4]
+  for step in steps {
+    free = positions_after(step, start_of(step, free), tolerance)
+  }
+
+  latest(free)
 }
 
 // On no track does `rival` start a step from `at` on, or come to its end, before `free`.
@@ -100,6 +110,10 @@ spec fn is_no_earlier(script: Script, rival: Layout, at: Int, free: Positions) -
       }
     }
   }
+}
+
+fn start_of(step: Step, free: Positions) -> Positions {
+  if step.kind is :ask | :pause { [latest(free); 4] } else { free }
 }
 
 fn latest(positions: Positions) -> Millis {

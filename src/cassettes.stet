@@ -1,0 +1,86 @@
+// Cuts a quiz into cassettes, and lays each one out as a quiz of its own.
+import ./millis { Millis }
+import ./quiz { Quiz }
+import ./script { Script, Step }
+import ./split { Runs }
+import ./tape { Tape, lay_out, length_of }
+
+// Questions and lamps are numbered through the whole quiz, so a cassette has to know how many came
+// before it.
+pub data Cassette {
+  tape: Tape,
+  heading: Text? = none,
+  questions_before: Int = 0,
+  lamps_before: Int = 0,
+}
+
+// No split fits. The run of questions that starts on this line is the first that's too long alone.
+pub data DoesNotFit { line: Int, questions: Int, needs: Int, capacity: Millis }
+
+pub fn record(take quiz: Quiz) -> List<Cassette> {
+  capacity = quiz.capacity else return [Cassette { tape: lay_out(take quiz.script) }]
+  cuts = choose_cuts(quiz, capacity)
+  count = cuts.size - 1
+  var cassettes = List<Cassette>(), questions_before = 0, lamps_before = 0
+  for index in 0..count {
+    script = excerpt(quiz, cuts[index], cuts[index + 1])
+    questions = count_questions(script.steps)
+    lamps = script.steps.count(step => step.kind is :pause)
+    heading = "Cassette {index + 1} of {count}, {name_questions(questions_before, questions)}"
+    cassettes.push(Cassette { tape: lay_out(script), heading, questions_before, lamps_before })
+    questions_before += questions
+    lamps_before += lamps
+  }
+
+  cassettes
+}
+
+fn count_questions(steps: [Step]) -> Int { steps.count(step => step.kind is :ask) }
+
+fn name_questions(before: Int, count: Int) -> Text {
+  if count == 1 { "question {before + 1}" } else { "questions {before + 1} to {before + count}" }
+}
+
+// Returns the step at which each cassette starts, and then the end of the script.
+fn choose_cuts(quiz: Quiz, capacity: Millis) -> List<Size> {
+  steps = quiz.script.steps
+  places = places_to_cut(steps)
+  runs = measure(quiz, places)
+  cuts = runs.best_split(capacity) catch e {
+    questions = steps[places[e.run]..places[e.run + 1]].filter(step => step.kind is :ask)
+    fail DoesNotFit { line: questions[0].line, questions: questions.size, needs: e.needs, capacity }
+  }
+
+  cuts.map(cut => places[cut])
+}
+
+// The script's start and end are included. The introduction stays with the first question.
+fn places_to_cut(steps: [Step]) -> List<Size> {
+  var places: List<Size> = [0], has_question = false
+  for at, step in steps {
+    if step.kind is not :ask { continue }
+    if has_question and not step.is_kept { places.push(at) }
+    has_question = true
+  }
+
+  places.push(steps.size)
+  places
+}
+
+// The tracks line up at each question, so a run is as long on one cassette as on any other.
+fn measure(quiz: Quiz, places: [Size]) -> Runs {
+  var lengths = List<Millis>()
+  for at in 1..places.size {
+    lengths.push(length_of(quiz.script.steps[places[at - 1]..places[at]], quiz.script.tolerance))
+  }
+
+  Runs(lengths, quiz.opening?.length else 0, quiz.closing?.length else 0)
+}
+
+fn excerpt(quiz: Quiz, from: Size, to: Size) -> Script {
+  var steps = List<Step>()
+  if from > 0 and quiz.opening is some(opening) { steps.push(opening) }
+  steps.extend(quiz.script.steps[from..to])
+  if to < quiz.script.steps.size and quiz.closing is some(closing) { steps.push(closing) }
+  Script(steps, quiz.script.tolerance) catch _ { panic("whole questions make a script") }
+}

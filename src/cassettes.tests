@@ -1,0 +1,73 @@
+import ./millis { max_millis }
+import ./plain_split
+import ./plain_tape
+import ./quiz_file
+import ./samples { Course }
+
+// Returns the cassette that has these steps of the quiz, as a quiz of its own.
+fn plain_script(quiz: Quiz, from: Int, to: Int) -> Script {
+  var steps = copy quiz.script.steps[from..to]
+  if quiz.opening is some(step) and from != 0 { steps.insert(0, step) }
+  if quiz.closing is some(step) and to != quiz.script.steps.size { steps.push(step) }
+  Script(steps, quiz.script.tolerance) catch _ { panic("steps {from} to {to} aren't a quiz") }
+}
+
+fn plain_length(quiz: Quiz, from: Int, to: Int) -> Int {
+  plain_tape.record(plain_script(quiz, from, to))[0].size
+}
+
+test "agrees with recording every split plainly" (course: Course) {
+  quiz = course.quiz()
+  steps = quiz.script.steps
+  asks = List.filled_by(steps.size, at => Int(at)).filter(at => steps[at].kind is :ask)
+  places = [0] + asks[1..].filter(at => not steps[at].is_kept) + [steps.size]
+  expected = plain_split.choose(places, course.capacity, (from, to) => plain_length(quiz, from, to))
+
+  cassettes = record(quiz) catch DoesNotFit(e) {
+    expect expected is none
+    alone = List.filled_by(places.size - 1, at => plain_length(quiz, places[at], places[at + 1]))
+    run = alone.find_where(length => length > course.capacity) else panic("every run fits")
+    blamed = asks.filter(at => places[run] <= at < places[run + 1])
+    expect (e.line, e.questions) == (steps[blamed[0]].line, blamed.size)
+    expect e.needs == alone[run] and e.capacity == course.capacity
+    return
+  }
+
+  cuts = expected else panic("no split fits")
+  expect cassettes.size == cuts.size - 1
+  for at, cassette in cassettes {
+    expect cassette.tape.script == plain_script(quiz, cuts[at], cuts[at + 1])
+    expect cassette.tape.length == plain_length(quiz, cuts[at], cuts[at + 1])
+    expect cassette.questions_before == asks.count(ask => ask < cuts[at])
+    expect cassette.lamps_before == steps[..cuts[at]].count(step => step.kind is :pause)
+  }
+}
+
+test "without a cassette's length, the other lines change nothing" (course: Course) {
+  quiz = Quiz { ..course.quiz(), capacity: none }
+  expect record(quiz) == [Cassette { tape: lay_out(quiz.script) }]
+}
+
+const perfect = "switch 0\nfastest 100%\n"
+const ten_seconds = "ask 6 Why?\npause 2\nreply ABCD 2 No.\n"
+
+test "each heading counts the cassettes and names the questions" {
+  cassettes = record(quiz_file.parse("{perfect}cassette 20\n{ten_seconds.repeat(5)}"))
+  expect cassettes.filter_map(cassette => cassette.heading) == [
+    "Cassette 1 of 3, questions 1 to 2",
+    "Cassette 2 of 3, questions 3 to 4",
+    "Cassette 3 of 3, question 5",
+  ]
+}
+
+test "the introduction is never cut off from the first question" {
+  expect record(
+    quiz_file.parse("{perfect}cassette 14\nsay 5 Karibu!\n{ten_seconds}")
+  ) fails DoesNotFit { line: 5, questions: 1, needs: 15_000, capacity: 14_000 }
+}
+
+test "each cassette may be as long as the longest tape" {
+  question = "ask 999999998 Why?\npause 1\nreply ABCD 1 No.\n"
+  cassettes = record(quiz_file.parse("{perfect}cassette 1000000000\n{question.repeat(3)}"))
+  expect cassettes.map(cassette => cassette.tape.length) == [max_millis; 3]
+}
