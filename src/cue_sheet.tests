@@ -1,9 +1,9 @@
 // The studio records from the printed sheet, so these tests check the rules on its text.
+import ./cassettes { record }
 import ./millis
 import ./plain_tape
 import ./quiz_file
 import ./samples { Sketch }
-import ./tape { lay_out }
 
 data Row { from: Int, to: Int, kind: Text, words: Text }
 
@@ -15,7 +15,7 @@ fn read_row(line: Str) -> Row {
 }
 
 fn printed_tracks(sketch: Sketch) -> List<List<Row>> {
-  sheet = write(lay_out(quiz_file.parse(sketch.file()).script))
+  sheet = write(record(quiz_file.parse(sketch.file())))
   sheet.split_text("\n\n").list()[..4].map(section => section.lines()[1..].map(read_row))
 }
 
@@ -85,6 +85,6 @@ test "the sheet lists what is on a tape that was recorded plainly" (sketch: Sket
     expected.add("\n")
   }
 
-  (listing, _) = write(lay_out(quiz_file.parse(sketch.file()).script)).cut_text(", and is ")
+  (listing, _) = write(record(quiz_file.parse(sketch.file()))).cut_text(", and is ")
   expect listing == "{expected}The tape plays for {clock(tracks[0].size)}"
 }

@@ -2,11 +2,13 @@
 import cli
 import io
 import system
+import ./cassettes { Cassette, DoesNotFit }
 import ./cue_sheet
+import ./millis { clock }
 import ./pupils_file
 import ./quiz_file
 import ./source { Mistake }
-import ./tape { Tape, lay_out }
+import ./tape { TooLong }
 import ./track_map
 import ./transcript
 
@@ -31,11 +33,24 @@ fn load<T: Owned>(file: cli.File, parse: fn(Str) -> T fails Mistake) -> T {
   parse(text) catch mistake { fail Refused { file: "{file.path()}", mistake } }
 }
 
-fn compile(quiz: Str) -> Tape {
-  script = quiz_file.parse(quiz).script
-  lay_out(script) catch e {
-    fail Mistake { line: e.line, message: "the tape would play for more than 31 years" }
+fn compile(text: Str) -> List<Cassette> {
+  quiz = quiz_file.parse(text)
+  cassettes.record(quiz) catch failure {
+    fail match failure {
+      TooLong(e) => Mistake { line: e.line, message: "the tape would play for more than 31 years" }
+      DoesNotFit(e) => Mistake { line: e.line, message: explain(e) }
+    }
   }
+}
+
+fn explain(misfit: DoesNotFit) -> Text {
+  subject = if misfit.questions == 1 {
+    "this question needs"
+  } else {
+    "these {misfit.questions} questions, joined by \"keep\", need"
+  }
+
+  "{subject} a cassette of {clock(misfit.needs)}, but one holds {clock(misfit.capacity)}"
 }
 
 // Nothing is printed until every file has been read and accepted.
@@ -44,7 +59,7 @@ fn run(command: Command, print: fn([u8]) fails io.Error) {
     :cues(quiz) => print(cue_sheet.write(load(quiz, compile)))
     :map(quiz) => print(track_map.draw(load(quiz, compile)))
     :play(quiz, pupils) => {
-      tape = load(quiz, compile)
+      tape = load(quiz, compile)[0].tape
       for index, pupil in load(pupils, text => pupils_file.parse(text, tape.pauses())) {
         if index > 0 { print("\n") }
         print(transcript.write(tape, pupil))

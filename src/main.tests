@@ -201,3 +201,232 @@ test "a reader that goes away ends the tool with 141" with scenarios {
     expect process.wait_for_exit(1m) == 141
   })
 }
+
+const lesson = """
+  cassette 0:30
+  opening 2 Karibu tena!
+  closing 3 Put in the next cassette.
+  say 4 Karibu!
+  ask 5 What is two and two? A, 3. B, 4.
+  pause 4
+  reply B 1 Yes!
+  reply ACD 2 It is four.
+  ask 4 What is half of ten? A, 5. B, 2.
+  pause 2
+  reply A 1 Yes!
+  reply BCD 2 It is five.
+  ask 3 Is nine odd? A, yes. B, no.
+  pause 2
+  reply A 1 Yes!
+  reply BCD 2 It is odd.
+  say 1 Kwaheri!
+  """
+
+const perfect = "switch 0\nfastest 100%\n"
+const announcements = "opening 2 Welcome back.\nclosing 2 Next cassette.\n"
+
+// A question that takes ten seconds on a perfect toy, unless it takes longer or less time to ask.
+fn question(number: Int, length: Int = 6) -> Text {
+  "ask {length} Question {number}?\npause 2\nreply ABCD 2 Answer {number}.\n"
+}
+
+fn questions(first: Int, last: Int) -> Text {
+  List.filled_by(last - first + 1, at => question(first + at)).join("")
+}
+
+test "cues heads each cassette, with times from zero and lamps that run on" with scenarios {
+  with_tool(() => {
+    write_file("long", lesson)
+    expected = """
+      Cassette 1 of 2, question 1
+
+      Track A, with 0 s of padding
+        0:00.000  0:04.000  say   Karibu!
+        0:04.000  0:09.000  ask   What is two and two? A, 3. B, 4.
+        0:09.000  0:13.200  (answer pause, lamp 1)
+        0:13.200  0:13.305  (guard gap)
+        0:13.305  0:15.305  reply It is four.
+        0:15.305  0:18.305  say   Put in the next cassette.
+
+      Track B, with 1 s of padding
+        0:00.000  0:04.000  say   Karibu!
+        0:04.000  0:09.000  ask   What is two and two? A, 3. B, 4.
+        0:09.000  0:13.200  (answer pause, lamp 1)
+        0:13.200  0:13.305  (guard gap)
+        0:13.305  0:14.305  reply Yes!
+        0:14.305  0:17.305  say   Put in the next cassette.
+        0:17.305  0:18.305  (padding)
+
+      Track C, with 0 s of padding
+        0:00.000  0:04.000  say   Karibu!
+        0:04.000  0:09.000  ask   What is two and two? A, 3. B, 4.
+        0:09.000  0:13.200  (answer pause, lamp 1)
+        0:13.200  0:13.305  (guard gap)
+        0:13.305  0:15.305  reply It is four.
+        0:15.305  0:18.305  say   Put in the next cassette.
+
+      Track D, with 0 s of padding
+        0:00.000  0:04.000  say   Karibu!
+        0:04.000  0:09.000  ask   What is two and two? A, 3. B, 4.
+        0:09.000  0:13.200  (answer pause, lamp 1)
+        0:13.200  0:13.305  (guard gap)
+        0:13.305  0:15.305  reply It is four.
+        0:15.305  0:18.305  say   Put in the next cassette.
+
+      The tape plays for 0:18.305, and is 0.87 m long.
+
+      Cassette 2 of 2, questions 2 to 3
+
+      Track A, with 2 s of padding
+        0:00.000  0:02.000  say   Karibu tena!
+        0:02.000  0:06.000  ask   What is half of ten? A, 5. B, 2.
+        0:06.000  0:08.100  (answer pause, lamp 2)
+        0:08.100  0:08.205  (guard gap)
+        0:08.205  0:09.205  reply Yes!
+        0:09.205  0:10.205  (padding)
+        0:10.205  0:13.205  ask   Is nine odd? A, yes. B, no.
+        0:13.205  0:15.305  (answer pause, lamp 3)
+        0:15.305  0:15.410  (guard gap)
+        0:15.410  0:16.410  reply Yes!
+        0:16.410  0:17.410  say   Kwaheri!
+        0:17.410  0:18.410  (padding)
+
+      Track B, with 0 s of padding
+        0:00.000  0:02.000  say   Karibu tena!
+        0:02.000  0:06.000  ask   What is half of ten? A, 5. B, 2.
+        0:06.000  0:08.100  (answer pause, lamp 2)
+        0:08.100  0:08.205  (guard gap)
+        0:08.205  0:10.205  reply It is five.
+        0:10.205  0:13.205  ask   Is nine odd? A, yes. B, no.
+        0:13.205  0:15.305  (answer pause, lamp 3)
+        0:15.305  0:15.410  (guard gap)
+        0:15.410  0:17.410  reply It is odd.
+        0:17.410  0:18.410  say   Kwaheri!
+
+      Track C, with 0 s of padding
+        0:00.000  0:02.000  say   Karibu tena!
+        0:02.000  0:06.000  ask   What is half of ten? A, 5. B, 2.
+        0:06.000  0:08.100  (answer pause, lamp 2)
+        0:08.100  0:08.205  (guard gap)
+        0:08.205  0:10.205  reply It is five.
+        0:10.205  0:13.205  ask   Is nine odd? A, yes. B, no.
+        0:13.205  0:15.305  (answer pause, lamp 3)
+        0:15.305  0:15.410  (guard gap)
+        0:15.410  0:17.410  reply It is odd.
+        0:17.410  0:18.410  say   Kwaheri!
+
+      Track D, with 0 s of padding
+        0:00.000  0:02.000  say   Karibu tena!
+        0:02.000  0:06.000  ask   What is half of ten? A, 5. B, 2.
+        0:06.000  0:08.100  (answer pause, lamp 2)
+        0:08.100  0:08.205  (guard gap)
+        0:08.205  0:10.205  reply It is five.
+        0:10.205  0:13.205  ask   Is nine odd? A, yes. B, no.
+        0:13.205  0:15.305  (answer pause, lamp 3)
+        0:15.305  0:15.410  (guard gap)
+        0:15.410  0:17.410  reply It is odd.
+        0:17.410  0:18.410  say   Kwaheri!
+
+      The tape plays for 0:18.410, and is 0.88 m long.
+
+      """
+    expect run_command("cues long") == CommandResult { stdout: expected }
+  })
+}
+
+test "a cassette that is exactly full is headed too, and has no announcements" with scenarios {
+  with_tool(() => {
+    write_file("long", "{perfect}cassette 20\n{announcements}{questions(1, 2)}")
+    rows = """
+        0:00.000  0:06.000  ask   Question 1?
+        0:06.000  0:08.000  (answer pause, lamp 1)
+        0:08.000  0:10.000  reply Answer 1.
+        0:10.000  0:16.000  ask   Question 2?
+        0:16.000  0:18.000  (answer pause, lamp 2)
+        0:18.000  0:20.000  reply Answer 2.
+      """
+    tracks = ["A", "B", "C", "D"].map(letter => "Track {letter}, with 0 s of padding\n{rows}\n\n")
+    total = "The tape plays for 0:20.000, and is 0.95 m long.\n"
+    expect run_command("cues long")
+      == CommandResult { stdout: "Cassette 1 of 1, questions 1 to 2\n\n{tracks.join("")}{total}" }
+  })
+}
+
+test "map heads each cassette, and has one legend" with scenarios {
+  with_tool(() => {
+    write_file("long", "{perfect}cassette 35\n{announcements}{questions(1, 4)}")
+    expected = """
+      Cassette 1 of 2, questions 1 to 2
+
+      Question 1, 0:00.000 to 0:10.000
+        A ???????????????????????????????????????????***************rrrrrrrrrrrrrr
+        B ???????????????????????????????????????????***************rrrrrrrrrrrrrr
+        C ???????????????????????????????????????????***************rrrrrrrrrrrrrr
+        D ???????????????????????????????????????????***************rrrrrrrrrrrrrr
+
+      Question 2, 0:10.000 to 0:22.000
+        A ????????????????????????????????????************rrrrrrrrrrrrssssssssssss
+        B ????????????????????????????????????************rrrrrrrrrrrrssssssssssss
+        C ????????????????????????????????????************rrrrrrrrrrrrssssssssssss
+        D ????????????????????????????????????************rrrrrrrrrrrrssssssssssss
+
+      Cassette 2 of 2, questions 3 to 4
+
+      Introduction, 0:00.000 to 0:02.000
+        A ssssssssssssssssssssssssssssssssssssssssssssssssssssssssssssssssssssssss
+        B ssssssssssssssssssssssssssssssssssssssssssssssssssssssssssssssssssssssss
+        C ssssssssssssssssssssssssssssssssssssssssssssssssssssssssssssssssssssssss
+        D ssssssssssssssssssssssssssssssssssssssssssssssssssssssssssssssssssssssss
+
+      Question 3, 0:02.000 to 0:12.000
+        A ???????????????????????????????????????????***************rrrrrrrrrrrrrr
+        B ???????????????????????????????????????????***************rrrrrrrrrrrrrr
+        C ???????????????????????????????????????????***************rrrrrrrrrrrrrr
+        D ???????????????????????????????????????????***************rrrrrrrrrrrrrr
+
+      Question 4, 0:12.000 to 0:22.000
+        A ???????????????????????????????????????????***************rrrrrrrrrrrrrr
+        B ???????????????????????????????????????????***************rrrrrrrrrrrrrr
+        C ???????????????????????????????????????????***************rrrrrrrrrrrrrr
+        D ???????????????????????????????????????????***************rrrrrrrrrrrrrr
+
+      ? question   * answer pause   r reply   h hint   s shared passage   . silence
+
+      """
+    expect run_command("map long") == CommandResult { stdout: expected }
+  })
+}
+
+test "without a cassette line, announcements and keep change no output" with scenarios {
+  with_tool(() => {
+    write_file("class", "pupil P\npress B 1 after lamp 2")
+    command = each("cues long", "map long", "play long class")
+    write_file("long", questions(1, 2))
+    plain = run_command(command).stdout
+    write_file("long", "{announcements}{question(1)}keep\n{question(2)}")
+    expect run_command(command) == CommandResult { stdout: plain }
+  })
+}
+
+test "every command refuses a quiz that no split fits, or a stray keep" with scenarios {
+  with_tool(() => {
+    write_file("class", "pupil P")
+    command = each("cues bad", "map bad", "play bad class")
+    top = "{perfect}cassette 21.999\nopening 2 Welcome back.\n"
+    write_file("bad", "{top}{questions(1, 2)}keep\n{question(3)}")
+    expect run_command(command) == refusal(
+      `bad:8: these 2 questions, joined by "keep", need a cassette of 0:22.000, `
+        + "but one holds 0:21.999"
+    )
+
+    write_file("bad", "{top}closing 3 Bye.\nsay 9 Karibu!\n{questions(1, 2)}")
+    expect run_command(command)
+      == refusal("bad:7: this question needs a cassette of 0:22.000, but one holds 0:21.999")
+
+    write_file("bad", "{top}{question(1)}say 1000000000 On and on.")
+    expect run_command(command) == refusal("bad:8: the tape would play for more than 31 years")
+
+    write_file("bad", "cassette 30:00\n{question(1)}keep\nsay 2 Now a harder one.\n{question(2)}")
+    expect run_command(command) == refusal(`bad:5: "keep" needs a question straight after it`)
+  })
+}

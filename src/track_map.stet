@@ -1,4 +1,5 @@
 // Draws the four tracks side by side, a question at a time.
+import ./cassettes { Cassette }
 import ./cues { Cue }
 import ./mechanism { Track }
 import ./millis { Millis, clock }
@@ -10,10 +11,20 @@ const legend = "? question   * answer pause   r reply   h hint   s shared passag
 
 data Section { title: Text, from: Millis }
 
-pub fn draw(tape: Tape) -> Text {
-  tracks = Track.all.map(track => cues.on_track(tape, track))
-  all = sections(tape)
+pub fn draw(cassettes: [Cassette]) -> Text {
   var picture = ""
+  for cassette in cassettes {
+    if cassette.heading is some(heading) { picture.add("{heading}\n\n") }
+    add_tape(edit picture, cassette.tape, cassette.questions_before)
+  }
+
+  picture.add("{legend}\n")
+  picture
+}
+
+fn add_tape(edit picture: Text, tape: Tape, questions_before: Int) {
+  tracks = Track.all.map(track => cues.on_track(tape, track))
+  all = sections(tape, questions_before)
   for index, section in all {
     to = all.get(index + 1)?.from else tape.length
     picture.add("{section.title}, {clock(section.from)} to {clock(to)}\n")
@@ -23,13 +34,10 @@ pub fn draw(tape: Tape) -> Text {
 
     picture.add("\n")
   }
-
-  picture.add("{legend}\n")
-  picture
 }
 
-fn sections(tape: Tape) -> List<Section> {
-  var all = List<Section>(), questions = 0
+fn sections(tape: Tape, questions_before: Int) -> List<Section> {
+  var all = List<Section>(), questions = questions_before
   for at, step in tape.script.steps {
     if step.kind is :ask {
       questions += 1

@@ -8,7 +8,7 @@ test "draws each section to the full width" {
   opening: List<Step> = [say(1), ask(1000), pause(1200)]
   steps = opening + [reply("A", 3500), reply("BCD", 500), say(1300), hint("BC", 2000)]
   tape = lay_out(Script(steps, Tolerance { switch_time: 200, fastest: 100 }))
-  expect draw(tape) == """
+  expect draw([Cassette { tape }]) == """
     Introduction, 0:00.000 to 0:00.001
       A ssssssssssssssssssssssssssssssssssssssssssssssssssssssssssssssssssssssss
       B ssssssssssssssssssssssssssssssssssssssssssssssssssssssssssssssssssssssss
@@ -61,5 +61,5 @@ test "each column shows what is at its middle on a tape that was recorded plainl
     expected.add("\n")
   }
 
-  expect draw(lay_out(script)) == "{expected}{legend}\n"
+  expect draw([Cassette { tape: lay_out(script) }]) == "{expected}{legend}\n"
 }
