@@ -35,6 +35,20 @@ pub fn record(take quiz: Quiz) -> List<Cassette> {
   cassettes
 }
 
+// The cassettes as the toy plays them, end to end. `swaps` says where each but the first starts.
+pub data Playback { tape: Tape, swaps: List<Millis> = [] }
+
+// Returns none if the cassettes add up to more than the largest position.
+pub fn end_to_end(take cassettes: List<Cassette>) -> Playback? {
+  var playback = Playback { tape: cassettes.remove(0).tape }
+  for cassette in take cassettes {
+    playback.swaps.push(playback.tape.length)
+    if not playback.tape.append(take cassette.tape) { return none }
+  }
+
+  playback
+}
+
 fn count_questions(steps: [Step]) -> Int { steps.count(step => step.kind is :ask) }
 
 fn name_questions(before: Int, count: Int) -> Text {

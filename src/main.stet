@@ -2,7 +2,7 @@
 import cli
 import io
 import system
-import ./cassettes { Cassette, DoesNotFit }
+import ./cassettes { Cassette, DoesNotFit, Playback }
 import ./cue_sheet
 import ./millis { clock }
 import ./pupils_file
@@ -43,6 +43,11 @@ fn compile(text: Str) -> List<Cassette> {
   }
 }
 
+fn compile_to_play(text: Str) -> Playback {
+  cassettes.end_to_end(compile(text))
+    else fail Mistake { line: none, message: "the cassettes would play for more than 31 years" }
+}
+
 fn explain(misfit: DoesNotFit) -> Text {
   subject = if misfit.questions == 1 {
     "this question needs"
@@ -59,10 +64,10 @@ fn run(command: Command, print: fn([u8]) fails io.Error) {
     :cues(quiz) => print(cue_sheet.write(load(quiz, compile)))
     :map(quiz) => print(track_map.draw(load(quiz, compile)))
     :play(quiz, pupils) => {
-      tape = load(quiz, compile)[0].tape
-      for index, pupil in load(pupils, text => pupils_file.parse(text, tape.pauses())) {
+      playback = load(quiz, compile_to_play)
+      for index, pupil in load(pupils, text => pupils_file.parse(text, playback.tape.pauses())) {
         if index > 0 { print("\n") }
-        print(transcript.write(tape, pupil))
+        print(transcript.write(playback, pupil))
       }
     }
   }

@@ -122,6 +122,8 @@ pub fn Script.new(take steps: List<Step>, tolerance: Tolerance = Tolerance {}) -
   Script { steps, tolerance }
 }
 
+pub fn Script.append(edit self, take next: Script) { @steps.append(take next.steps) }
+
 fn check_order(steps: [Step]) {
   claim succeeds == is_conversation(steps)
 

@@ -131,6 +131,21 @@ fn positions_after(step: Step, start: Positions, tolerance: Tolerance) -> Positi
   end
 }
 
+// Splices `next` onto the end of all four tracks. Returns false if that would pass the largest
+// position.
+pub fn Tape.append(edit self, take next: Tape) -> Bool {
+  require next.script.tolerance == @script.tolerance
+
+  offset = @length
+  @length = Millis.of(offset + next.length) else return false
+  for start in next.starts {
+    @starts.push([start[0] + offset, start[1] + offset, start[2] + offset, start[3] + offset])
+  }
+
+  @script.append(take next.script)
+  true
+}
+
 pub fn Tape.start(self, at: Int, track: Track) -> Millis { @starts[at][Int(track)] }
 
 // Returns where a passage ends, or where a pause does, before its guard gap.

@@ -1,31 +1,39 @@
 // Prints what one pupil hears, sees and does.
+import ./cassettes { Playback }
 import ./mechanism { Motor, Track }
 import ./millis { Millis, clock, seconds }
 import ./pupils_file { Pupil }
 import ./tape { Tape }
 import ./toy { Heard }
 
-type Happening = lamp_on(number: Int) | lamp_off | motor_stops | press(Track) | sound(Heard)
+type Happening =
+  | lamp_on(number: Int)
+  | lamp_off
+  | cassette_starts(number: Int)
+  | motor_stops
+  | press(Track)
+  | sound(Heard)
 
 // Orders the things that happen at the same time and position.
 table rank(happening: Happening) -> Int {
-  :lamp_on(_) or :lamp_off or :motor_stops => 0
-  :press(_)                                => 1
-  :sound(_)                                => 2
+  :lamp_on(_) or :lamp_off or :cassette_starts(_) or :motor_stops => 0
+  :press(_) => 1
+  :sound(_) => 2
 }
 
 data Event { position: Int, time: Int, happening: Happening }
 
-pub fn write(tape: Tape, pupil: Pupil) -> Text {
+pub fn write(playback: Playback, pupil: Pupil) -> Text {
+  tape = playback.tape
   var transcript = "{pupil.name}, with the motor at {pupil.motor.speed}%\n"
-  for event in events(tape, pupil) {
+  for event in events(tape, playback.swaps, pupil) {
     transcript.add("{clock(event.time).pad_start(10)}  {describe(tape, event.happening)}\n")
   }
 
   transcript
 }
 
-fn events(tape: Tape, pupil: Pupil) -> List<Event> {
+fn events(tape: Tape, swaps: [Millis], pupil: Pupil) -> List<Event> {
   motor = pupil.motor
   var all = List<Event>()
   for index, pause in tape.pauses() {
@@ -40,6 +48,10 @@ fn events(tape: Tape, pupil: Pupil) -> List<Event> {
   for press in pupil.presses {
     position = motor.position_at(press.time)
     all.push(Event { position, time: press.time, happening: :press(press.track) })
+  }
+
+  for index, swap in swaps {
+    all.push(on_reaching(motor, swap, :cassette_starts(index + 2)))
   }
 
   all.push(on_reaching(motor, tape.length, :motor_stops))
@@ -57,6 +69,7 @@ fn describe(tape: Tape, happening: Happening) -> Text {
   match happening {
     :lamp_on(number) => "    lamp {number} lights"
     :lamp_off => "    lamp goes out"
+    :cassette_starts(number) => "    cassette {number} starts"
     :motor_stops => "    motor stops"
     :press(track) => "    presses {track.letter}"
     :sound(heard) => {

@@ -1,14 +1,16 @@
-import ./mechanism { Speed }
+import ./cassettes
+import ./mechanism { Speed, Tolerance }
 import ./millis
 import ./plain_tape
 import ./pupils_file
 import ./quiz_file
-import ./samples { Sketch }
+import ./samples { Course, Sketch }
+import ./script { Script }
 import ./tape { lay_out }
 
 fn transcript_of(sketch: Sketch, pupil: Str) -> Text {
   tape = lay_out(quiz_file.parse(sketch.file()).script)
-  write(tape, pupils_file.parse(pupil, tape.pauses())[0])
+  write(Playback { tape }, pupils_file.parse(pupil, tape.pauses())[0])
 }
 
 data Answer { button: Track, time_to_spare: u8 }
@@ -102,4 +104,39 @@ test "the lamp, the passages and the motor keep the time of a plainly recorded t
 
   expected.add("  {clock(time)}      motor stops\n")
   expect transcript_of(sketch, "pupil P\nmotor {speed}%") == expected
+}
+
+test "plainly recorded cassettes play end to end on one clock" (
+  course: Course,
+  speed: Speed,
+  track: Track,
+) {
+  var quiz = course.quiz()
+  quiz.script = Script(quiz.script.steps, Tolerance { ..quiz.script.tolerance, switch_time: 0 })
+  all = cassettes.record(quiz) catch _ { return }
+  var expected = "P, with the motor at {speed}%\n  0:00.000      presses {track.letter}\n"
+  var position = 0, time = 0, lamp = 0
+  for index, cassette in all {
+    if index > 0 {
+      expected.add("{clock(time).pad_start(10)}      cassette {index + 1} starts\n")
+    }
+
+    script = cassette.tape.script
+    for run in plain_tape.record(script)[Int(track)].chunks_by(content => content) {
+      from = clock(time)
+      position += run.size
+      while time * speed / 100 < position { time += 1 }
+      if run[0] is :pause(_) { lamp += 1 }
+      expected.add(match run[0] {
+        :passage(at) => "  {from}  [{track.letter}] {script.steps[at].caption()}\n"
+        :pause(_) => "  {from}      lamp {lamp} lights\n  {clock(time)}      lamp goes out\n"
+        :guard_gap | :padding => ""
+      })
+    }
+  }
+
+  expected.add("  {clock(time)}      motor stops\n")
+  playback = cassettes.end_to_end(all) else panic("these cassettes are short")
+  pupil = pupils_file.parse("pupil P\nmotor {speed}%\npress {track.letter} at 0", [])[0]
+  expect write(playback, pupil) == expected
 }
