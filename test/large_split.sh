@@ -1,0 +1,36 @@
+#!/bin/sh
+# Runs each command of $PROGRAM on 100,000 questions, over two cassettes, thousands, and one each.
+set -eu
+
+awk 'BEGIN {
+  print "pupil Amina" > "pupils"
+  for (n = 1; n <= 100000; n++) {
+    print "ask 3 Question " n "?\npause 4\nreply A 5 Right.\nreply BCD 1 Wrong." > "questions"
+    print "say 2 Listen.\nhint BCD 4 Here is why." > "questions"
+    print "press " substr("ABCD", n % 4 + 1, 1) " 3.999 after lamp " n > "pupils"
+  }
+}'
+
+# Each question takes 14.1 seconds. The arguments are the lengths of a cassette and of its closing,
+# how many cassettes that takes, and what is on the last.
+check() {
+  printf 'fastest 100%%\ncassette %s\nopening 2 Karibu!\nclosing %s Swap me.\n' "$1" "$2" > quiz
+  cat questions >> quiz
+
+  "$PROGRAM" cues quiz > out
+  grep -qxF "Cassette $3 of $3, $4" out
+  test "$(grep -c '(answer pause, lamp 100000)$' out)" = 4
+
+  "$PROGRAM" map quiz > out
+  grep -qxF "Cassette $3 of $3, $4" out
+  test "$(grep -c '^Question ' out)" = 100000
+
+  "$PROGRAM" play quiz pupils > out
+  test "$(grep -c ' cassette [0-9]* starts$' out)" = $(($3 - 1))
+  test "$(grep -c 'reply Right\.$' out)" = 25000
+  test "$(grep -c 'reply Wrong\.$' out)" = 75000
+}
+
+check 20000:00 3 2 'questions 50001 to 100000'
+check 5:00 3 5000 'questions 99981 to 100000'
+check 20 3 100000 'question 100000'
