@@ -12,8 +12,17 @@ pub type Runs {
   pub readonly opening: Millis,
   pub readonly closing: Millis,
 }
+  claim @totals.size >= 2
+  claim every later in 0..@totals.size {
+    every at in 0..later { @totals[at] <= @totals[later] }
+  }
 
 pub fn Runs.new(lengths: [Millis], opening: Millis, closing: Millis) -> Runs {
+  require lengths.size > 0
+  claim result.totals.size == lengths.size + 1
+  claim every at, length in lengths { result.totals[at + 1] == result.totals[at] + length }
+  claim result.opening == opening and result.closing == closing
+
   var totals: List<i128> = [0]
   for at, length in lengths { totals.push(totals[at] + length) }
   Runs { totals, opening, closing }
@@ -22,21 +31,82 @@ pub fn Runs.new(lengths: [Millis], opening: Millis, closing: Millis) -> Runs {
 pub fn Runs.count(self) -> Int { @totals.size - 1 }
 
 // Returns the length of the cassette between two cuts.
-pub fn Runs.length(self, from: Int, to: Int) -> i128 {
+fn Runs.length(self, from: Int, to: Int) -> i128 {
+  claim result == @needs(from, to)
+
   opening = if from > 0 { @opening } else { 0 }
   closing = if to < @count() { @closing } else { 0 }
   @totals[to] - @totals[from] + opening + closing
 }
 
+// Claims use this in place of `length`, so that a slip there can't change them too.
+pub spec fn Runs.needs(self, from: Int, to: Int) -> Int {
+  (if from == 0 { 0 } else { @opening })
+    + @totals[to]
+    - @totals[from]
+    + (if to == @totals.size - 1 { 0 } else { @closing })
+}
+
+// The cuts are a split of all the runs, and none of its cassettes is longer than `limit`.
+pub spec fn Runs.fits(self, cuts: [Int], limit: Int) -> Bool {
+  @starts_to_fit(cuts, limit) and cuts[cuts.size - 1] == @totals.size - 1
+}
+
+spec fn Runs.starts_to_fit(self, cuts: [Int], limit: Int) -> Bool {
+  cuts.size > 0
+    and cuts[0] == 0
+    and (every cut in cuts { 0 <= cut < @totals.size })
+    and every at in 1..cuts.size {
+      cuts[at - 1] < cuts[at] and @needs(cuts[at - 1], cuts[at]) <= limit
+    }
+}
+
+// `cuts` has no more cassettes than `rival`, and has got at least as far by the end of each.
+pub spec fn is_ahead(cuts: [Int], rival: [Int]) -> Bool {
+  cuts.size <= rival.size and every at, cut in cuts { rival[at] <= cut }
+}
+
 // No split fits, and this is the first run that doesn't fit on a cassette of its own.
 pub data Overlong { run: Size, needs: Int }
 
-pub fn Runs.best_split(self, capacity: Millis) -> List<Size> {
+pub fn Runs.best_split(self, capacity: Millis) -> List<Int> {
+  claim if succeeds { @fits(result, capacity) }
+
+  // A quiz is refused only if no split fits, and no split that fits has fewer cassettes.
+  claim every rival: List<Int> {
+    if @fits(rival, capacity) { succeeds and result.size <= rival.size }
+  }
+
+  // No split into as many cassettes has a shorter longest one.
+  claim if succeeds {
+    every rival: List<Int> {
+      every longest: Int {
+        if rival.size == result.size and @fits(rival, longest) { @fits(result, longest) }
+      }
+    }
+  }
+
+  // Of the splits that are as even, none gets further by the end of any cassette.
+  claim if succeeds {
+    any longest: Int {
+      @fits(result, longest) and every rival: List<Int> {
+        if @fits(rival, longest) { is_ahead(result, rival) }
+      }
+    }
+  }
+
   var best = @fill(capacity) else fail @first_overlong(capacity)
 
   // Finds the lowest limit that takes no more cassettes. `best` is always filled up to `high`.
   var low: Millis = 0, high = capacity
   while low < high {
+    invariant low <= high <= capacity and @fits(best, high)
+    invariant every rival: List<Int> {
+      (if @fits(rival, capacity) { best.size <= rival.size })
+        and (if @fits(rival, high) { is_ahead(best, rival) })
+        and (if @fits(rival, low - 1) { best.size < rival.size })
+    }
+
     limit = (low + high) / 2
     if @fill(limit) is some(cuts) and cuts.size <= best.size {
       best = cuts
@@ -50,14 +120,36 @@ pub fn Runs.best_split(self, capacity: Millis) -> List<Size> {
 }
 
 // Puts as many runs on each cassette in turn as `limit` allows. Returns none if no split fits.
-fn Runs.fill(self, limit: Millis) -> List<Size>? {
-  var cuts: List<Size> = [0], from = 0
+fn Runs.fill(self, limit: Millis) -> List<Int>? {
+  claim if result is some(cuts) { @fits(cuts, limit) }
+  claim every rival: List<Int> {
+    if @fits(rival, limit) { result is some(cuts) and is_ahead(cuts, rival) }
+  }
+
+  var cuts: List<Int> = [0], from = 0
 
   // The last cassette has no closing, so all the rest may fit where only some of it wouldn't.
   while @length(from, @count()) > limit {
+    invariant @starts_to_fit(cuts, limit) and from == cuts[cuts.size - 1] and from < @count()
+    invariant every rival: List<Int> {
+      if @fits(rival, limit) { is_ahead(cuts, rival) }
+    }
+
     var to = from
-    while to + 1 < @count() and @length(from, to + 1) <= limit { to += 1 }
-    if to == from { return none }
+    while to + 1 < @count() and @length(from, to + 1) <= limit {
+      invariant from <= to < @count() and (to == from or @needs(from, to) <= limit)
+
+      to += 1
+    }
+
+    if to == from {
+      prove every rival: List<Int> { not @fits(rival, limit) } by {
+        if @fits(rival, limit) { @gets_past(rival, limit, cuts.size - 1, from) }
+      }
+
+      return none
+    }
+
     cuts.push(to)
     from = to
   }
@@ -66,7 +158,22 @@ fn Runs.fill(self, limit: Millis) -> List<Size>? {
   cuts
 }
 
+// Some cassette of a split has `run` on it. So that run fits alone, or with all the rest, unless it
+// comes later on the first cassette.
+proof fn Runs.gets_past(self, cuts: [Int], limit: Int, at: Int, run: Int) {
+  require @fits(cuts, limit) and 0 <= at < cuts.size and cuts[at] <= run < @count()
+  require run == 0 or at > 0
+
+  decreases cuts.size - at
+  claim @needs(run, run + 1) <= limit or @needs(run, @count()) <= limit
+
+  if cuts[at + 1] <= run { @gets_past(cuts, limit, at + 1, run) }
+}
+
 fn Runs.first_overlong(self, capacity: Millis) -> Overlong {
+  claim result.run < @count() and result.needs == @needs(result.run, result.run + 1)
+  claim result.needs > capacity and every run in 0..result.run { @needs(run, run + 1) <= capacity }
+
   for run in 0..@count() {
     needs = @length(run, run + 1)
     if needs > capacity { return Overlong { run, needs: Int(needs) } }

@@ -49,7 +49,7 @@ fn check_against_every_split(
     return
   }
 
-  expect cuts.map(cut => Int(cut)) == expected
+  expect cuts == expected
 }
 
 fn plain_length(lengths: [Millis], opening: Millis, closing: Millis, from: Int, to: Int) -> Int {
