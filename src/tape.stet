@@ -8,6 +8,8 @@ import ./mechanism { Tolerance, Track }
 import ./millis { Millis, max_millis }
 import ./script { Script, Step, pauses_before }
 
+part proofs/tape
+
 // A position on each of tracks A to D.
 pub type Positions = [Millis; 4]
 
@@ -64,6 +66,9 @@ pub data TooLong { line: Int }
 
 pub fn lay_out(take script: Script) -> Tape {
   claim if succeeds { result.script == old script }
+  claim if succeeds {
+    result.length == playing_time(result.script.steps, result.script.tolerance)
+  }
 
   // No layout that keeps the rules is shorter, and a script is refused only if none would fit.
   claim every rival: Layout {
@@ -76,7 +81,7 @@ pub fn lay_out(take script: Script) -> Tape {
   starts.reserve(script.steps.size)
   var free: Positions = [0; 4]
   for at, step in script.steps {
-    invariant starts.size == at
+    invariant starts.size == at and is_free_after(free, script.steps[..at], script.tolerance)
     invariant is_lined_up(script, starts) and is_in_order(script, starts)
     invariant ends_by(script, starts, free)
     invariant every rival: Layout {
@@ -93,8 +98,12 @@ pub fn lay_out(take script: Script) -> Tape {
 
 // Returns the length of the tape that `lay_out` would make of these steps.
 pub fn length_of(steps: [Step], tolerance: Tolerance) -> Millis {
+  claim if succeeds { result == playing_time(steps, tolerance) }
+
   var free: Positions = [0; 4]
-  for step in steps {
+  for at, step in steps {
+    invariant is_free_after(free, steps[..at], tolerance)
+
     free = positions_after(step, start_of(step, free), tolerance)
   }
 
