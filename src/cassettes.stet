@@ -1,9 +1,11 @@
 // Cuts a quiz into cassettes, and lays each one out as a quiz of its own.
 import ./millis { Millis }
-import ./quiz { Quiz }
-import ./script { Script, Step }
+import ./quiz { Quiz, may_cut_before }
+import ./script { Script, Step, has_question_before, pauses_before }
 import ./split { Runs }
-import ./tape { Tape, lay_out, length_of }
+import ./tape { Tape, lay_out, length_of, playing_time }
+
+part proofs/cassettes
 
 // Questions and lamps are numbered through the whole quiz, so a cassette has to know how many came
 // before it.
@@ -18,11 +20,37 @@ pub data Cassette {
 pub data DoesNotFit { line: Int, questions: Int, needs: Int, capacity: Millis }
 
 pub fn record(take quiz: Quiz) -> List<Cassette> {
+  // No cassette is too long, and no split that fits has fewer.
+  claim if succeeds and (old quiz).capacity is some(limit) {
+    (every cassette in result { cassette.tape.length <= limit }) and every rival: List<Int> {
+      if (old quiz).fits(rival, limit) { result.size <= rival.size - 1 }
+    }
+  }
+
+  // The cassettes have just the steps of one of those splits.
+  claim if succeeds and (old quiz).capacity is some(limit) {
+    any split: List<Int> {
+      (old quiz).fits(split, limit)
+        and result.size == split.size - 1
+        and every at, cassette in result { cassette.holds(old quiz, split[at], split[at + 1]) }
+    }
+  }
+
+  claim if fails DoesNotFit {
+    (old quiz).capacity is some(limit)
+      and every rival: List<Int> { not (old quiz).fits(rival, limit) }
+  }
+
   capacity = quiz.capacity else return [Cassette { tape: lay_out(take quiz.script) }]
   cuts = choose_cuts(quiz, capacity)
   count = cuts.size - 1
   var cassettes = List<Cassette>(), questions_before = 0, lamps_before = 0
   for index in 0..count {
+    invariant cassettes.size == index
+    invariant every at, cassette in cassettes {
+      cassette.holds(quiz, cuts[at], cuts[at + 1]) and cassette.tape.length <= capacity
+    }
+
     script = excerpt(quiz, cuts[index], cuts[index + 1])
     questions = count_questions(script.steps)
     lamps = script.steps.count(step => step.kind is :pause)
@@ -33,6 +61,11 @@ pub fn record(take quiz: Quiz) -> List<Cassette> {
   }
 
   cassettes
+}
+
+spec fn Cassette.holds(self, quiz: Quiz, from: Int, to: Int) -> Bool {
+  @tape.script.steps == quiz.steps_between(from, to)
+    and @tape.script.tolerance == quiz.script.tolerance
 }
 
 // The cassettes as the toy plays them, end to end. `swaps` says where each but the first starts.
@@ -56,22 +89,52 @@ fn name_questions(before: Int, count: Int) -> Text {
 }
 
 // Returns the step at which each cassette starts, and then the end of the script.
-fn choose_cuts(quiz: Quiz, capacity: Millis) -> List<Size> {
+fn choose_cuts(quiz: Quiz, capacity: Millis) -> List<Int> {
+  claim if succeeds { quiz.fits(result, capacity) }
+  claim every rival: List<Int> {
+    if quiz.fits(rival, capacity) {
+      if succeeds { result.size <= rival.size } else { never fails DoesNotFit }
+    }
+  }
+
   steps = quiz.script.steps
   places = places_to_cut(steps)
   runs = measure(quiz, places)
+  prove every rival: List<Int> {
+    if quiz.fits(rival, capacity) { runs.fits(by_runs(places, rival), capacity) }
+  } by {
+    if quiz.fits(rival, capacity) { fits_by_runs(quiz, places, runs, rival, capacity) }
+  }
+
   cuts = runs.best_split(capacity) catch e {
     questions = steps[places[e.run]..places[e.run + 1]].filter(step => step.kind is :ask)
     fail DoesNotFit { line: questions[0].line, questions: questions.size, needs: e.needs, capacity }
   }
 
-  cuts.map(cut => places[cut])
+  at_steps = cuts.map(cut => places[cut])
+  proof fits_either_way(quiz, places, runs, cuts, at_steps, capacity)
+  at_steps
 }
 
 // The script's start and end are included. The introduction stays with the first question.
-fn places_to_cut(steps: [Step]) -> List<Size> {
-  var places: List<Size> = [0], has_question = false
+fn places_to_cut(steps: [Step]) -> List<Int> {
+  proved require steps.size > 0
+  claim are_places_to_cut(steps, result)
+
+  var places: List<Int> = [0], has_question = false
   for at, step in steps {
+    invariant has_question == has_question_before(steps, at)
+    invariant places.size > 0 and places[0] == 0
+    invariant every later in 1..places.size {
+      places[later] < at
+        and may_cut_before(steps, places[later])
+        and every earlier in 0..later { places[earlier] < places[later] }
+    }
+
+    invariant every done in 0..at {
+      if may_cut_before(steps, done) { places.has(done) }
+    }
+
     if step.kind is not :ask { continue }
     if has_question and not step.is_kept { places.push(at) }
     has_question = true
@@ -82,16 +145,25 @@ fn places_to_cut(steps: [Step]) -> List<Size> {
 }
 
 // The tracks line up at each question, so a run is as long on one cassette as on any other.
-fn measure(quiz: Quiz, places: [Size]) -> Runs {
+fn measure(quiz: Quiz, places: [Int]) -> Runs {
+  proved require are_places_to_cut(quiz.script.steps, places)
+  claim if succeeds { measures(quiz, places, result) }
+
   var lengths = List<Millis>()
   for at in 1..places.size {
+    invariant lengths.size == at - 1
+    invariant every done in 0..at { lengths[..done].sum() == time_until(quiz, places[done]) }
+
+    proof time_between(quiz, places[at - 1], places[at])
     lengths.push(length_of(quiz.script.steps[places[at - 1]..places[at]], quiz.script.tolerance))
   }
 
   Runs(lengths, quiz.opening?.length else 0, quiz.closing?.length else 0)
 }
 
-fn excerpt(quiz: Quiz, from: Size, to: Size) -> Script {
+fn excerpt(quiz: Quiz, from: Int, to: Int) -> Script {
+  claim result.steps == quiz.steps_between(from, to) and result.tolerance == quiz.script.tolerance
+
   var steps = List<Step>()
   if from > 0 and quiz.opening is some(opening) { steps.push(opening) }
   steps.extend(quiz.script.steps[from..to])

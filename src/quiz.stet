@@ -1,6 +1,7 @@
 // All that a quiz file says: its script, and how to put that on cassettes.
 import ./millis { Millis }
-import ./script { Script, Step }
+import ./script { Script, Step, has_question_before }
+import ./tape { playing_time }
 
 pub type Announcement = Step where it.kind is :say
 
@@ -9,4 +10,37 @@ pub data Quiz {
   capacity: Millis? = none,       // how much one cassette holds
   opening: Announcement? = none,  // starts every cassette but the first
   closing: Announcement? = none,  // ends every cassette but the last
+}
+
+// A split is a list of the steps at which its cassettes start, and then the end of the script. This
+// one cuts only where it may, and none of its cassettes is longer than `limit`.
+pub spec fn Quiz.fits(self, cuts: [Int], limit: Int) -> Bool {
+  cuts.size >= 2
+    and cuts[0] == 0
+    and cuts[cuts.size - 1] == @script.steps.size
+    and (every at in 1..cuts.size - 1 { may_cut_before(@script.steps, cuts[at]) })
+    and every at in 1..cuts.size {
+      0 <= cuts[at - 1] < cuts[at] <= @script.steps.size
+        and playing_time(@steps_between(cuts[at - 1], cuts[at]), @script.tolerance) <= limit
+    }
+}
+
+pub spec fn may_cut_before(steps: [Step], at: Int) -> Bool {
+  0 <= at < steps.size
+    and steps[at].kind is :ask
+    and not steps[at].is_kept
+    and has_question_before(steps, at)
+}
+
+// Returns all that is on the cassette between two cuts.
+pub spec fn Quiz.steps_between(self, from: Int, to: Int) -> [Step] {
+  @opening_at(from) + @script.steps[from..to] + @closing_at(to)
+}
+
+pub spec fn Quiz.opening_at(self, cut: Int) -> [Step] {
+  if cut != 0 and @opening is some(opening) { [opening] } else { [] }
+}
+
+spec fn Quiz.closing_at(self, cut: Int) -> [Step] {
+  if cut != @script.steps.size and @closing is some(closing) { [closing] } else { [] }
 }

@@ -83,7 +83,7 @@ spec fn is_in_turn(steps: [Step], at: Int) -> Bool {
   }
 }
 
-spec fn has_question_before(steps: [Step], at: Int) -> Bool {
+pub spec fn has_question_before(steps: [Step], at: Int) -> Bool {
   any question in 0..at { steps[question].kind is :ask }
 }
 
@@ -103,6 +103,7 @@ pub spec fn pauses_before(steps: [Step], at: Int) -> Int {
 pub type Script { pub readonly steps: List<Step>, pub readonly tolerance: Tolerance }
   // After a pause, the next thing on each track is a reply or a hint that was written for it.
   claim are_all_answered(@steps)
+  claim @steps.size > 0
 
 pub type Flaw =
   | no_questions

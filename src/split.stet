@@ -20,7 +20,7 @@ pub type Runs {
 pub fn Runs.new(lengths: [Millis], opening: Millis, closing: Millis) -> Runs {
   require lengths.size > 0
   claim result.totals.size == lengths.size + 1
-  claim every at, length in lengths { result.totals[at + 1] == result.totals[at] + length }
+  claim every at, total in result.totals { total == lengths[..at].sum() }
   claim result.opening == opening and result.closing == closing
 
   var totals: List<i128> = [0]

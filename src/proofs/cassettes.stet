@@ -1,0 +1,106 @@
+// Shows that a split of the runs, by their lengths, is a split of the quiz, and the other way
+// round. Nothing here runs.
+part of cassettes
+
+spec fn are_places_to_cut(steps: [Step], places: [Int]) -> Bool {
+  places.size >= 2
+    and places[0] == 0
+    and places[places.size - 1] == steps.size
+    and (every later in 0..places.size {
+      every at in 0..later { places[at] < places[later] }
+    })
+    and (every at in 1..places.size - 1 { may_cut_before(steps, places[at]) })
+    and every at in 0..steps.size {
+      if may_cut_before(steps, at) { places.has(at) }
+    }
+}
+
+spec fn time_until(quiz: Quiz, at: Int) -> Int {
+  playing_time(quiz.script.steps[..at], quiz.script.tolerance)
+}
+
+spec fn measures(quiz: Quiz, places: [Int], runs: Runs) -> Bool {
+  are_places_to_cut(quiz.script.steps, places)
+    and runs.totals.size == places.size
+    and runs.opening == (quiz.opening?.length else 0)
+    and runs.closing == (quiz.closing?.length else 0)
+    and every at, place in places { runs.totals[at] == time_until(quiz, place) }
+}
+
+proof fn time_between(quiz: Quiz, from: Int, to: Int) {
+  spec steps = quiz.script.steps
+
+  require 0 <= from < to <= steps.size and (from == 0 or steps[from].kind is :ask)
+
+  claim playing_time(steps[from..to], quiz.script.tolerance)
+    == time_until(quiz, to) - time_until(quiz, from)
+
+  if from > 0 {
+    tape.adds_up_at_a_question(steps[..from], steps[from..to], quiz.script.tolerance)
+    prove steps[..from] + steps[from..to] == steps[..to]
+  }
+}
+
+proof fn needs_its_playing_time(quiz: Quiz, places: [Int], runs: Runs, from: Int, to: Int) {
+  require measures(quiz, places, runs) and 0 <= from < to < places.size
+
+  claim runs.needs(from, to)
+    == playing_time(quiz.steps_between(places[from], places[to]), quiz.script.tolerance)
+
+  spec tolerance = quiz.script.tolerance
+  spec body = quiz.script.steps[places[from]..places[to]]
+  time_between(quiz, places[from], places[to])
+  if from > 0 and quiz.opening is some(opening) {
+    tape.adds_up_at_a_question([opening], body, tolerance)
+    tape.a_shared_passage_adds_its_length([], opening, tolerance)
+  }
+
+  if quiz.closing is some(closing) {
+    tape.a_shared_passage_adds_its_length(quiz.opening_at(places[from]) + body, closing, tolerance)
+  }
+}
+
+// `cuts` counts runs, and `at_steps` is the same split by steps.
+spec fn is_same_split(places: [Int], cuts: [Int], at_steps: [Int]) -> Bool {
+  cuts.size == at_steps.size
+    and every at, cut in cuts { 0 <= cut < places.size and places[cut] == at_steps[at] }
+}
+
+proof fn fits_either_way(
+  quiz: Quiz,
+  places: [Int],
+  runs: Runs,
+  cuts: [Int],
+  at_steps: [Int],
+  limit: Int,
+) {
+  require measures(quiz, places, runs) and is_same_split(places, cuts, at_steps)
+
+  claim runs.fits(cuts, limit) == quiz.fits(at_steps, limit)
+
+  prove every at in 1..cuts.size {
+    if cuts[at - 1] < cuts[at] {
+      runs.needs(cuts[at - 1], cuts[at])
+        == playing_time(quiz.steps_between(at_steps[at - 1], at_steps[at]), quiz.script.tolerance)
+    }
+  } by {
+    if cuts[at - 1] < cuts[at] {
+      needs_its_playing_time(quiz, places, runs, cuts[at - 1], cuts[at])
+    }
+  }
+}
+
+spec fn by_runs(places: [Int], at_steps: [Int]) -> [Int] {
+  at_steps.map(step => places.find(step) else 0)
+}
+
+proof fn fits_by_runs(quiz: Quiz, places: [Int], runs: Runs, at_steps: [Int], limit: Int) {
+  require measures(quiz, places, runs) and quiz.fits(at_steps, limit)
+
+  claim is_same_split(places, by_runs(places, at_steps), at_steps)
+  claim runs.fits(by_runs(places, at_steps), limit)
+
+  prove every at in 0..at_steps.size { places.has(at_steps[at]) }
+
+  fits_either_way(quiz, places, runs, by_runs(places, at_steps), at_steps, limit)
+}
