@@ -1,4 +1,5 @@
 // Cuts a quiz into cassettes, and lays each one out as a quiz of its own.
+import ./layout { Layout }
 import ./millis { Millis }
 import ./quiz { Quiz, may_cut_before }
 import ./script { Script, Step, has_question_before, pauses_before }
@@ -36,6 +37,13 @@ pub fn record(take quiz: Quiz) -> List<Cassette> {
     }
   }
 
+  // Each is laid out as tightly as a quiz of its own, and its lamps run on from the one before.
+  claim if succeeds {
+    every at, cassette in result {
+      cassette.lamps_before == lamps_on(result[..at]) and cassette.is_shortest()
+    }
+  }
+
   claim if fails DoesNotFit {
     (old quiz).capacity is some(limit)
       and every rival: List<Int> { not (old quiz).fits(rival, limit) }
@@ -46,7 +54,11 @@ pub fn record(take quiz: Quiz) -> List<Cassette> {
   count = cuts.size - 1
   var cassettes = List<Cassette>(), questions_before = 0, lamps_before = 0
   for index in 0..count {
-    invariant cassettes.size == index
+    invariant cassettes.size == index and lamps_before == lamps_on(cassettes)
+    invariant every at, cassette in cassettes {
+      cassette.lamps_before == lamps_on(cassettes[..at]) and cassette.is_shortest()
+    }
+
     invariant every at, cassette in cassettes {
       cassette.holds(quiz, cuts[at], cuts[at + 1]) and cassette.tape.length <= capacity
     }
@@ -68,13 +80,40 @@ spec fn Cassette.holds(self, quiz: Quiz, from: Int, to: Int) -> Bool {
     and @tape.script.tolerance == quiz.script.tolerance
 }
 
+spec fn Cassette.is_shortest(self) -> Bool {
+  every rival: Layout {
+    if rival.keeps_the_rules(@tape.script) { @tape.length <= rival.length }
+  }
+}
+
+spec fn steps_on(cassettes: [Cassette]) -> Int { cassettes.sum(each => each.tape.starts.size) }
+spec fn time_on(cassettes: [Cassette]) -> Int { cassettes.sum(each => each.tape.length) }
+spec fn lamps_on(cassettes: [Cassette]) -> Int { cassettes.sum(each => each.tape.lamps()) }
+
 // The cassettes as the toy plays them, end to end. `swaps` says where each but the first starts.
 pub data Playback { tape: Tape, swaps: List<Millis> = [] }
 
+// Each cassette follows straight on from those before it, and there's nothing else.
+spec fn Playback.joins(self, cassettes: [Cassette]) -> Bool {
+  @tape.starts.size == steps_on(cassettes)
+    and @tape.length == time_on(cassettes)
+    and @tape.lamps() == lamps_on(cassettes)
+    and @swaps.size == cassettes.size - 1
+    and (every at, swap in @swaps { swap == time_on(cassettes[..at + 1]) })
+    and every at, cassette in cassettes {
+      before = cassettes[..at]
+      @tape.has_copy(cassette.tape, steps_on(before), time_on(before), lamps_on(before))
+    }
+}
+
 // Returns none if the cassettes add up to more than the largest position.
 pub fn end_to_end(take cassettes: List<Cassette>) -> Playback? {
+  claim if result is some(joined) { joined.joins(old cassettes) }
+
   var playback = Playback { tape: cassettes.remove(0).tape }
-  for cassette in take cassettes {
+  for at, cassette in take cassettes {
+    invariant playback.joins((old cassettes)[..at + 1])
+
     playback.swaps.push(playback.tape.length)
     if not playback.tape.append(take cassette.tape) { return none }
   }

@@ -144,6 +144,14 @@ fn positions_after(step: Step, start: Positions, tolerance: Tolerance) -> Positi
 // position.
 pub fn Tape.append(edit self, take next: Tape) -> Bool {
   require next.script.tolerance == @script.tolerance
+  claim result == (old @length + (old next).length <= max_millis)
+  claim @script.tolerance == old @script.tolerance
+  claim if result {
+    @length == old @length + (old next).length
+      and @script.steps == old @script.steps + (old next).script.steps
+      and @has_copy(old self, 0, 0, 0)
+      and @has_copy(old next, old @starts.size, old @length, (old self).lamps())
+  }
 
   offset = @length
   @length = Millis.of(offset + next.length) else return false
@@ -153,6 +161,19 @@ pub fn Tape.append(edit self, take next: Tape) -> Bool {
 
   @script.append(take next.script)
   true
+}
+
+pub spec fn Tape.lamps(self) -> Int { pauses_before(@script.steps, @script.steps.size) }
+
+// All of `piece` is on this tape, after this many steps, milliseconds and lamps.
+pub spec fn Tape.has_copy(self, piece: Tape, steps: Int, offset: Int, lamps: Int) -> Bool {
+  0 <= steps <= @starts.size - piece.starts.size and every at, step in piece.script.steps {
+    @script.steps[steps + at] == step
+      and pauses_before(@script.steps, steps + at) == lamps + pauses_before(piece.script.steps, at)
+      and every track: Track {
+        @starts[steps + at][Int(track)] == offset + piece.starts[at][Int(track)]
+      }
+  }
 }
 
 pub fn Tape.start(self, at: Int, track: Track) -> Millis { @starts[at][Int(track)] }
