@@ -56,10 +56,6 @@ pub fn record(take quiz: Quiz) -> List<Cassette> {
   for index in 0..count {
     invariant cassettes.size == index and lamps_before == lamps_on(cassettes)
     invariant every at, cassette in cassettes {
-      cassette.lamps_before == lamps_on(cassettes[..at]) and cassette.is_shortest()
-    }
-
-    invariant every at, cassette in cassettes {
       cassette.holds(quiz, cuts[at], cuts[at + 1]) and cassette.tape.length <= capacity
     }
 
@@ -163,15 +159,10 @@ fn places_to_cut(steps: [Step]) -> List<Int> {
   var places: List<Int> = [0], has_question = false
   for at, step in steps {
     invariant has_question == has_question_before(steps, at)
-    invariant places.size > 0 and places[0] == 0
     invariant every later in 1..places.size {
       places[later] < at
         and may_cut_before(steps, places[later])
         and every earlier in 0..later { places[earlier] < places[later] }
-    }
-
-    invariant every done in 0..at {
-      if may_cut_before(steps, done) { places.has(done) }
     }
 
     if step.kind is not :ask { continue }

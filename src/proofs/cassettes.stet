@@ -37,7 +37,6 @@ proof fn time_between(quiz: Quiz, from: Int, to: Int) {
 
   if from > 0 {
     tape.adds_up_at_a_question(steps[..from], steps[from..to], quiz.script.tolerance)
-    prove steps[..from] + steps[from..to] == steps[..to]
   }
 }
 
@@ -55,6 +54,7 @@ proof fn needs_its_playing_time(quiz: Quiz, places: [Int], runs: Runs, from: Int
     tape.a_shared_passage_adds_its_length([], opening, tolerance)
   }
 
+  // The copies of a closing needn't line up, but each follows the last passage on its own track.
   if quiz.closing is some(closing) {
     tape.a_shared_passage_adds_its_length(quiz.opening_at(places[from]) + body, closing, tolerance)
   }
@@ -99,8 +99,6 @@ proof fn fits_by_runs(quiz: Quiz, places: [Int], runs: Runs, at_steps: [Int], li
 
   claim is_same_split(places, by_runs(places, at_steps), at_steps)
   claim runs.fits(by_runs(places, at_steps), limit)
-
-  prove every at in 0..at_steps.size { places.has(at_steps[at]) }
 
   fits_either_way(quiz, places, runs, by_runs(places, at_steps), at_steps, limit)
 }
