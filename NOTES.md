@@ -1,11 +1,7 @@
 # Notes
 
 ## Open questions
-- **Is a doubled `keep` a mistake?** We took `keep` to be a step itself, so the first of two isn't
-  followed by an `ask`, and is refused. It may be what's left of a question that was deleted.
-- **Does the limit of 31 years cover one cassette, or all of them?** We took it to cover each tape,
-  so `cues` and `map` accept any number of cassettes. `play` has one clock for them all, and refuses
-  a quiz whose cassettes add up to more than that, even though its split fits.
+None.
 
 ## Rules that must always hold
 1. Whichever button I press during an answer pause, even at its last moment, I hear the whole reply
@@ -14,11 +10,12 @@
 3. Nobody speaks, on any track, during an answer pause.
 4. I get all the thinking time that the author wrote, even on a toy that runs fast.
 5. Every passage is on each track that it was written for, whole and in the written order.
-6. No tape that keeps these rules is shorter.
-7. No cassette is longer than `cassette` says, and no split that fits uses fewer.
-8. Every question is on exactly one cassette, in order, with all its pauses, replies and hints, and
+6. No passage or pause falls on a leader, on any track of any tape.
+7. No tape that keeps these rules is shorter.
+8. No cassette is longer than `cassette` says, leader included, and no split that fits uses fewer.
+9. Every question is on exactly one cassette, in order, with all its pauses, replies and hints, and
    `keep` is always obeyed.
-9. Every rule for a tape holds for each cassette.
+10. Every rule for a tape holds for each cassette.
 
 The studio records from the cue sheet, so the sheet has to keep these rules too, and to number the
 lamps as a pupil's script does.
@@ -34,21 +31,31 @@ lamps as a pupil's script does.
 - A press outside a pause still changes the track, and may skip or repeat a shared passage. A press
   after the motor has stopped is listed, and does nothing.
 - A `say` between two questions stays on the cassette of the earlier one.
+- A doubled `keep` is refused at the first one.
+- The length that a question is said to need, when no split fits, includes the leader. A leader that
+  fills the cassette by itself is blamed on the first question.
 - A question that's too long when cut off alone is still accepted if it fits beside others on the
   first cassette, which has no opening, or on the last, which has no closing.
 - `cassette 2 starts` is timed and ordered as `motor stops` would be: at the first millisecond at
   which the tape has reached it, and before a press or a sound at that time and position.
+  That's at the start of its leader.
+- In `play`, a leader passes in silence at the pupil's speed, and gets no line. A press during it
+  changes the track as usual.
 - A transcript has a line for each unbroken part of a passage that was heard, which says how much
   of the passage that part lacks, in seconds of tape. A passage that was missed altogether has none.
 - A transcript lists a sound at the first millisecond at which the tape has reached it and the
   track has switched.
 - Padding goes at the end of a track's passages, just before the next question or pause.
+- A leader is each track's first row on the cue sheet, and isn't padding. The map leaves it out, and
+  a leader alone makes no `Introduction`.
 - The map draws each question in 72 columns, so a pause or a passage that is shorter than a column
   may not appear. The cue sheet has them all.
 - Times are whole milliseconds. A fourth decimal, or a length of zero, is refused.
 - A time or a tape of more than a billion seconds (31 years) is refused, and so is a speed that
-  isn't a whole percentage from 1 to 1000. These limits only keep the arithmetic in range. A
-  question, or a run joined by `keep`, that passes 31 years by itself is refused as such a tape.
+  isn't a whole percentage from 1 to 1000. These limits only keep the arithmetic in range.
+- The limit of 31 years covers each tape, leader included, and in `play` their total. With
+  `cassette`, a question, or a run joined by `keep`, that passes 31 years by itself is refused as
+  such a tape. One that only passes it with the leader is refused for not fitting its cassette.
 - If a quiz gives a setting twice, the later one counts.
 - Files are UTF-8, and one that isn't counts as a failed read. Lines end with LF or CR LF, and any
   other line break, such as a lone CR, is refused even in a comment.
