@@ -38,6 +38,7 @@ fn add_cassette(edit sheet: Text, cassette: Cassette) {
 
 fn describe(cassette: Cassette, cue: Cue) -> Text {
   match cue.content {
+    :leader => "(leader)"
     :passage(at) => cassette.tape.script.steps[at].caption()
     :pause(number) => "(answer pause, lamp {cassette.lamps_before + number})"
     :guard_gap => "(guard gap)"

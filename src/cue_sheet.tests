@@ -28,6 +28,13 @@ test "each track is unbroken, and they all end together" (sketch: Sketch) {
   }
 }
 
+test "each track starts with the leader, if there is one" (sketch: Sketch) {
+  for rows in printed_tracks(sketch) {
+    leaders = rows.filter(row => row.kind == "(leader)").map(row => (row.from, row.to))
+    expect leaders == if sketch.leader is some(length) { [(0, Int(length))] } else { [] }
+  }
+}
+
 test "questions and pauses are in the same place on every track" (sketch: Sketch) {
   fixed = printed_tracks(sketch).map(rows => rows.filter(row => row.kind is "ask" | "(answer"))
   expect fixed[0].size == sketch.script().steps.count(step => step.kind is :ask | :pause)
@@ -72,6 +79,7 @@ test "the sheet lists what is on a tape that was recorded plainly" (sketch: Sket
     var from = 0
     for run in tracks[index].chunks_by(content => content) {
       label = match run[0] {
+        :leader => "(leader)"
         :passage(at) => "{samples.keyword(script.steps[at].kind).pad_end(5)} p{at}"
         :pause(lamp) => "(answer pause, lamp {lamp})"
         :guard_gap => "(guard gap)"

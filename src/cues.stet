@@ -5,6 +5,7 @@ import ./script { pauses_before }
 import ./tape { Tape }
 
 pub type Content =
+  | leader
   | passage(step: Size)
   | pause(number: Int)  // counted from 1
   | guard_gap
@@ -23,6 +24,7 @@ pub fn on_track(tape: Tape, track: Track) -> List<Cue> {
   }
 
   var cues = List<Cue>(), pauses = 0
+  fill_to(edit cues, tape.script.leader, :leader)
   for at, step in tape.script.steps {
     invariant pauses == pauses_before(tape.script.steps, at)
     invariant is_unbroken(cues) and end_of(cues) <= tape.length
@@ -64,7 +66,7 @@ pub proof fn never_overlap(cues: [Cue], one: Int, next: Int) {
 
 // Any cue but a silence is a step that was written for this track.
 pub spec fn is_true_to(tape: Tape, track: Track, cue: Cue) -> Bool {
-  cue.content is :padding | :guard_gap or any at, step in tape.script.steps {
+  cue.content is :leader | :padding | :guard_gap or any at, step in tape.script.steps {
     step.is_written_for(track) and shows(tape, track, at, cue)
   }
 }
@@ -79,7 +81,7 @@ pub spec fn shows(tape: Tape, track: Track, at: Int, cue: Cue) -> Bool {
   has_label = match cue.content {
     :passage(step) => steps[at].kind is not :pause and step == at
     :pause(number) => steps[at].kind is :pause and number == pauses_before(steps, at) + 1
-    :guard_gap | :padding => false
+    :leader | :guard_gap | :padding => false
   }
 
   has_label and cue.from == tape.start(at, track) and cue.to == tape.end(at, track)

@@ -10,7 +10,7 @@ pub spec data Span { from: Int, to: Int }
 pub spec data Layout { spans: List<[Span; 4]>, length: Int }
 
 pub spec fn Layout.keeps_the_rules(self, script: Script) -> Bool {
-  @spans.size == script.steps.size and @length >= 0 and every at in 0..@spans.size {
+  @spans.size == script.steps.size and @length >= script.leader and every at in 0..@spans.size {
     every track: Track {
       if script.steps[at].is_written_for(track) { @is_well_placed(script, at, track) }
     }
@@ -26,7 +26,7 @@ spec fn Layout.is_well_placed(self, script: Script, at: Int, track: Track) -> Bo
     span.to - span.from == step.length
   }
 
-  span.from >= 0
+  span.from >= script.leader
     and has_room
     and (if step.kind is :ask | :pause { span == @spans[at][0] })
     and @can_follow(script, at, track, @length)

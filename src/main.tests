@@ -569,3 +569,152 @@ test "only play refuses cassettes that add up to more than 31 years" with scenar
     expect run_command(each("cues long", "map long")).stdout.contains("Cassette 2 of 2, question 2")
   })
 }
+
+const two_and_two = """
+  ask 5 What is two and two? A, 3. B, 4.
+  pause 4
+  reply B 1 Yes!
+  reply ACD 2 It is four.
+  """
+
+test "cues starts each track with the leader, which isn't padding" with scenarios {
+  with_tool(() => {
+    write_file("blank", "leader 6.5\nsay 4 Karibu!\n{two_and_two}")
+    expected = """
+      Track A, with 0 s of padding
+        0:00.000  0:06.500  (leader)
+        0:06.500  0:10.500  say   Karibu!
+        0:10.500  0:15.500  ask   What is two and two? A, 3. B, 4.
+        0:15.500  0:19.700  (answer pause, lamp 1)
+        0:19.700  0:19.805  (guard gap)
+        0:19.805  0:21.805  reply It is four.
+
+      Track B, with 1 s of padding
+        0:00.000  0:06.500  (leader)
+        0:06.500  0:10.500  say   Karibu!
+        0:10.500  0:15.500  ask   What is two and two? A, 3. B, 4.
+        0:15.500  0:19.700  (answer pause, lamp 1)
+        0:19.700  0:19.805  (guard gap)
+        0:19.805  0:20.805  reply Yes!
+        0:20.805  0:21.805  (padding)
+
+      Track C, with 0 s of padding
+        0:00.000  0:06.500  (leader)
+        0:06.500  0:10.500  say   Karibu!
+        0:10.500  0:15.500  ask   What is two and two? A, 3. B, 4.
+        0:15.500  0:19.700  (answer pause, lamp 1)
+        0:19.700  0:19.805  (guard gap)
+        0:19.805  0:21.805  reply It is four.
+
+      Track D, with 0 s of padding
+        0:00.000  0:06.500  (leader)
+        0:06.500  0:10.500  say   Karibu!
+        0:10.500  0:15.500  ask   What is two and two? A, 3. B, 4.
+        0:15.500  0:19.700  (answer pause, lamp 1)
+        0:19.700  0:19.805  (guard gap)
+        0:19.805  0:21.805  reply It is four.
+
+      The tape plays for 0:21.805, and is 1.04 m long.
+
+      """
+    expect run_command("cues blank") == CommandResult { stdout: expected }
+  })
+}
+
+test "a leader of 0 has no row" with scenarios {
+  with_tool(() => {
+    write_file("blank", "leader 0\n{two_and_two}")
+    expected = """
+      Track A, with 0 s of padding
+        0:00.000  0:05.000  ask   What is two and two? A, 3. B, 4.
+        0:05.000  0:09.200  (answer pause, lamp 1)
+        0:09.200  0:09.305  (guard gap)
+        0:09.305  0:11.305  reply It is four.
+
+      Track B, with 1 s of padding
+        0:00.000  0:05.000  ask   What is two and two? A, 3. B, 4.
+        0:05.000  0:09.200  (answer pause, lamp 1)
+        0:09.200  0:09.305  (guard gap)
+        0:09.305  0:10.305  reply Yes!
+        0:10.305  0:11.305  (padding)
+
+      Track C, with 0 s of padding
+        0:00.000  0:05.000  ask   What is two and two? A, 3. B, 4.
+        0:05.000  0:09.200  (answer pause, lamp 1)
+        0:09.200  0:09.305  (guard gap)
+        0:09.305  0:11.305  reply It is four.
+
+      Track D, with 0 s of padding
+        0:00.000  0:05.000  ask   What is two and two? A, 3. B, 4.
+        0:05.000  0:09.200  (answer pause, lamp 1)
+        0:09.200  0:09.305  (guard gap)
+        0:09.305  0:11.305  reply It is four.
+
+      The tape plays for 0:11.305, and is 0.54 m long.
+
+      """
+    expect run_command("cues blank") == CommandResult { stdout: expected }
+  })
+}
+
+test "map leaves the leader out, and makes no introduction of it" with scenarios {
+  with_tool(() => {
+    second = "ask 4 What is half of ten? A, 5. B, 2.\npause 2\nreply A 1 Yes!\n"
+    write_file("blank", "leader 0:07\n{two_and_two}\n{second}reply BCD 3 It is five.")
+    expected = """
+      Question 1, 0:07.000 to 0:18.305
+        A ????????????????????????????????***************************rrrrrrrrrrrrr
+        B ????????????????????????????????***************************rrrrrrr......
+        C ????????????????????????????????***************************rrrrrrrrrrrrr
+        D ????????????????????????????????***************************rrrrrrrrrrrrr
+
+      Question 2, 0:18.305 to 0:27.510
+        A ???????????????????????????????*****************.rrrrrrr................
+        B ???????????????????????????????*****************.rrrrrrrrrrrrrrrrrrrrrrr
+        C ???????????????????????????????*****************.rrrrrrrrrrrrrrrrrrrrrrr
+        D ???????????????????????????????*****************.rrrrrrrrrrrrrrrrrrrrrrr
+
+      ? question   * answer pause   r reply   h hint   s shared passage   . silence
+
+      """
+    expect run_command("map blank") == CommandResult { stdout: expected }
+  })
+}
+
+test "play passes the leader in silence, and a press during it changes the track" with scenarios {
+  with_tool(() => {
+    write_file("blank", "leader 6\nsay 4 Karibu!\n{two_and_two}")
+    baraka = "pupil Baraka\nmotor 80%\npress C at 7.45\npress B 1 after lamp 1"
+    write_file("class", "pupil Amani\npress B at 2\n{baraka}")
+    expected = """
+      Amani, with the motor at 100%
+        0:02.000      presses B
+        0:06.000  [B] say   Karibu!
+        0:10.000  [B] ask   What is two and two? A, 3. B, 4.
+        0:15.000      lamp 1 lights
+        0:19.200      lamp goes out
+        0:19.305  [B] reply Yes!
+        0:21.305      motor stops
+
+      Baraka, with the motor at 80%
+        0:07.450      presses C
+        0:07.550  [C] say   Karibu! (without the first 0.04 s)
+        0:12.500  [C] ask   What is two and two? A, 3. B, 4.
+        0:18.750      lamp 1 lights
+        0:19.750      presses B
+        0:24.000      lamp goes out
+        0:24.132  [B] reply Yes!
+        0:26.632      motor stops
+
+      """
+    expect run_command("play blank class") == CommandResult { stdout: expected }
+  })
+}
+
+test "a leader below the top is refused" with scenarios {
+  with_tool(() => {
+    write_file("bad", "leader 5\nsay 4 Karibu!\nleader 6\n{two_and_two}")
+    expect run_command("cues bad")
+      == refusal(`bad:3: "leader" applies to the whole tape, so it has to be at the top`)
+  })
+}

@@ -5,7 +5,7 @@ import ./script { Script }
 
 // Returns what is at each position of tracks A to D.
 pub fn record(script: Script) -> List<List<Content>> {
-  var tracks = List.filled(4, List<Content>()), lamp = 0
+  var tracks = List.filled(4, List.filled(script.leader, Content.leader)), lamp = 0
   for at, step in script.steps {
     if step.kind is :ask | :pause { pad(edit tracks) }
     if step.kind is :pause { lamp += 1 }

@@ -5,18 +5,19 @@ import ./quiz { Announcement, Quiz }
 import ./script { Buttons, Flaw, Kind, Script, Step }
 import ./source { Line, Mistake }
 
-const keywords = "say, ask, pause, reply, hint, keep, switch, fastest, cassette, opening or closing"
+const keywords =
+  "say, ask, pause, reply, hint, keep, switch, fastest, leader, cassette, opening or closing"
 
 pub fn parse(text: Str) -> Quiz {
-  var steps = List<Step>(), tolerance = Tolerance {}, capacity: Millis? = none
-  var opening: Announcement? = none, closing: Announcement? = none
+  var steps = List<Step>(), tolerance = Tolerance {}, leader: Millis = 0
+  var capacity: Millis? = none, opening: Announcement? = none, closing: Announcement? = none
   var has_question = false
   var open_keep: Int? = none  // the line of a `keep` that hasn't had its question yet
   source.each_line(text, (edit line) => {
     keyword = line.word()
 
     // A setting halfway down would look as if it applied only from there on.
-    is_setting = keyword is "switch" | "fastest" | "cassette" | "opening" | "closing"
+    is_setting = keyword is "switch" | "fastest" | "leader" | "cassette" | "opening" | "closing"
     if is_setting and not steps.is_empty() {
       fail line.mistake("\"{keyword}\" applies to the whole tape, so it has to be at the top")
     }
@@ -24,6 +25,7 @@ pub fn parse(text: Str) -> Quiz {
     match keyword {
       "switch" => tolerance.switch_time = line.time()
       "fastest" => tolerance.fastest = read_top_speed(edit line)
+      "leader" => leader = line.time()
       "cassette" => capacity = read_length(edit line)
       "opening" => opening = read_step("say", edit line)
       "closing" => closing = read_step("say", edit line)
@@ -46,7 +48,7 @@ pub fn parse(text: Str) -> Quiz {
   })
 
   if open_keep is some(keep) { fail stray_keep(keep) }
-  script = Script(steps, tolerance) catch e {
+  script = Script(steps, tolerance, leader) catch e {
     fail Mistake { line: e.line, message: explain(e.flaw) }
   }
 

@@ -2,7 +2,7 @@ const every_kind_of_line = """
   # A comment
   switch 0.2
   fastest 110%
-
+  leader 6.5
   say 1 Karibu, watoto!
   ask 2.5 What is 7 × 8?
   pause 5
@@ -18,6 +18,7 @@ fn mistake_in(text: Str) -> Text {
 test "reads every kind of line, with either line ending" {
   quiz = parse(every_kind_of_line.replace("\n", each("\n", "\r\n")))
   expect quiz.script.tolerance == Tolerance { switch_time: 200, fastest: 110 }
+  expect quiz.script.leader == 6500
   expect quiz.script.steps == [
     Step { kind: :say, length: 1000, words: "Karibu, watoto!", line: 5 },
     Step { kind: :ask, length: 2500, words: "What is 7 × 8?", line: 6 },
@@ -45,10 +46,19 @@ test "a setting has a default, and the later of two counts" {
     == Tolerance { switch_time: 0, fastest: 1000 }
 }
 
+test "a leader is a time at the top, which may be 0, and the later of two counts" {
+  expect parse(one_question).script.leader == 0
+  expect parse("leader 2\nleader 1:00.5\n{one_question}").script.leader == 60_500
+  expect parse("leader 2\nleader 0\n{one_question}").script.leader == 0
+
+  time = each("", "-1", "1.0001", "5%", "1000000000.001", "5 seconds")
+  expect mistake_in("leader {time}") == mistake_in("switch {time}")
+}
+
 test "names the mistake in a line" {
   expect mistake_in("\nsing 1 La")
-    == "2: expected say, ask, pause, reply, hint, keep, switch, fastest, cassette, opening or "
-      + `closing, but found "sing"`
+    == "2: expected say, ask, pause, reply, hint, keep, switch, fastest, leader, cassette, "
+      + `opening or closing, but found "sing"`
   expect mistake_in("say Hello")
     == `1: expected a time such as 2.5 or 1:30.125, up to 31 years, but found "Hello"`
   expect mistake_in("say 0 Hello") == "1: a length can't be zero"

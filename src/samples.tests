@@ -43,6 +43,7 @@ pub data Sketch {
   more: [Round?; 3],
   switch_time: Brief?,
   fastest: TopSpeed,
+  leader: Brief?,
 }
 
 pub fn Sketch.script(self) -> Script {
@@ -53,7 +54,7 @@ pub fn Sketch.script(self) -> Script {
     if round is some(next) { add_round(edit steps, next) }
   }
 
-  Script(steps, Tolerance { switch_time: @switch_time else 0, fastest: @fastest })
+  Script(steps, Tolerance { switch_time: @switch_time else 0, fastest: @fastest }, @leader else 0)
 }
 
 fn add_round(edit steps: List<Step>, round: Round) {
@@ -82,6 +83,7 @@ fn Response.step(self, chosen: Buttons) -> Step {
 // Writes the sketch as a quiz file. Each passage's words are its place in the script, as in "p3".
 pub fn Sketch.file(self) -> Text {
   var text = "switch 0.{(@switch_time else 0).zero_pad(3)}\nfastest {@fastest}%\n"
+  if @leader is some(length) { text.add("leader 0.{length.zero_pad(3)}\n") }
   for at, step in @script().steps {
     length = "0.{step.length.zero_pad(3)}"
     text.add(match step.kind {

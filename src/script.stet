@@ -100,7 +100,11 @@ pub spec fn pauses_before(steps: [Step], at: Int) -> Int {
   steps[..at].count(step => step.kind is :pause)
 }
 
-pub type Script { pub readonly steps: List<Step>, pub readonly tolerance: Tolerance }
+pub type Script {
+  pub readonly steps: List<Step>,
+  pub readonly tolerance: Tolerance,
+  pub readonly leader: Millis,  // the clear plastic that starts a tape, and can't be recorded on
+}
   // After a pause, the next thing on each track is a reply or a hint that was written for it.
   claim are_all_answered(@steps)
   claim @steps.size > 0
@@ -114,13 +118,19 @@ pub type Flaw =
 
 pub data Flawed { flaw: Flaw, line: Int? }
 
-pub fn Script.new(take steps: List<Step>, tolerance: Tolerance = Tolerance {}) -> Script {
+pub fn Script.new(
+  take steps: List<Step>,
+  tolerance: Tolerance = Tolerance {},
+  leader: Millis = 0,
+) -> Script {
   claim succeeds == (is_conversation(old steps) and are_all_answered(old steps))
-  claim if succeeds { result.steps == old steps and result.tolerance == tolerance }
+  claim if succeeds {
+    result.steps == old steps and result.tolerance == tolerance and result.leader == leader
+  }
 
   check_order(steps)
   check_answers(steps)
-  Script { steps, tolerance }
+  Script { steps, tolerance, leader }
 }
 
 pub fn Script.append(edit self, take next: Script) { @steps.append(take next.steps) }

@@ -21,9 +21,16 @@ pub type Tape {
   pub readonly length: Millis,
 }
   claim @starts.size == @script.steps.size
+  claim is_past_leader(@script, @starts)
   claim is_lined_up(@script, @starts)
   claim is_in_order(@script, @starts)
   claim ends_by(@script, @starts, [@length; 4])
+
+spec fn is_past_leader(script: Script, starts: [Positions]) -> Bool {
+  every start in starts {
+    every track: Track { script.leader <= start[Int(track)] }
+  }
+}
 
 // Each question and each pause starts at one position on all four tracks.
 spec fn is_lined_up(script: Script, starts: [Positions]) -> Bool {
@@ -67,7 +74,8 @@ pub data TooLong { line: Int }
 pub fn lay_out(take script: Script) -> Tape {
   claim if succeeds { result.script == old script }
   claim if succeeds {
-    result.length == playing_time(result.script.steps, result.script.tolerance)
+    result.length
+      == result.script.leader + playing_time(result.script.steps, result.script.tolerance)
   }
 
   // No layout that keeps the rules is shorter, and a script is refused only if none would fit.
@@ -79,9 +87,11 @@ pub fn lay_out(take script: Script) -> Tape {
 
   var starts = List<Positions>()
   starts.reserve(script.steps.size)
-  var free: Positions = [0; 4]
+  var free: Positions = [script.leader; 4]
   for at, step in script.steps {
-    invariant starts.size == at and is_free_after(free, script.steps[..at], script.tolerance)
+    invariant starts.size == at
+    invariant is_free_after(free, script.leader, script.steps[..at], script.tolerance)
+    invariant is_past_leader(script, starts) and is_past_leader(script, [free])
     invariant is_lined_up(script, starts) and is_in_order(script, starts)
     invariant ends_by(script, starts, free)
     invariant every rival: Layout {
@@ -96,13 +106,13 @@ pub fn lay_out(take script: Script) -> Tape {
   Tape { script, starts, length: latest(free) }
 }
 
-// Returns the length of the tape that `lay_out` would make of these steps.
+// Returns the length of the tape that `lay_out` would make of these steps, with no leader.
 pub fn length_of(steps: [Step], tolerance: Tolerance) -> Millis {
   claim if succeeds { result == playing_time(steps, tolerance) }
 
   var free: Positions = [0; 4]
   for at, step in steps {
-    invariant is_free_after(free, steps[..at], tolerance)
+    invariant is_free_after(free, 0, steps[..at], tolerance)
 
     free = positions_after(step, start_of(step, free), tolerance)
   }

@@ -28,3 +28,17 @@ test "a tape may reach the largest position, but not pass it" {
   expect lay_out(Script(opening + [reply("ABCD", 1)], perfect)).length == max_millis
   expect lay_out(Script(opening + [reply("ABCD", 2)], perfect)) fails TooLong { .. }
 }
+
+test "a leader comes first on every track, and isn't stretched for a fast motor" {
+  steps: List<Step> = [say(5), ask(10), pause(20), reply("ABCD", 1)]
+  tape = lay_out(Script(steps, Tolerance { switch_time: 0, fastest: 200 }, leader: 7))
+  expect tape.starts == [[7; 4], [12; 4], [22; 4], [62; 4]]
+  expect tape.length == 63
+}
+
+test "a leader counts toward the largest position" {
+  steps: List<Step> = [ask(1), pause(1), reply("ABCD", 1)]
+  expect lay_out(Script(steps, perfect, leader: max_millis - 3)).length == max_millis
+  leader = each(max_millis - 2, max_millis)
+  expect lay_out(Script(steps, perfect, leader)) fails TooLong { .. }
+}

@@ -43,7 +43,7 @@ fn sections(tape: Tape, questions_before: Int) -> List<Section> {
       questions += 1
       all.push(Section { title: "Question {questions}", from: tape.start(at, :a) })
     } else if at == 0 {
-      all.push(Section { title: "Introduction", from: 0 })
+      all.push(Section { title: "Introduction", from: tape.script.leader })
     }
   }
 
@@ -60,6 +60,7 @@ fn strip(tape: Tape, track: [Cue], from: Millis, to: Millis) -> Text {
       :passage(step) => symbol(tape.script.steps[step].kind)
       :pause(_) => symbol(:pause)
       :guard_gap | :padding => "."
+      :leader => panic("every section starts after the leader")
     })
   }
 

@@ -38,7 +38,7 @@ test "each column shows what is at its middle on a tape that was recorded plainl
     headings.push(("Question {headings.size + 1}", from))
   }
 
-  if sketch.introduction is not none { headings.insert(0, ("Introduction", 0)) }
+  if sketch.introduction is not none { headings.insert(0, ("Introduction", sketch.leader else 0)) }
 
   var expected = ""
   for section, (title, from) in headings {
@@ -52,6 +52,7 @@ test "each column shows what is at its middle on a tape that was recorded plainl
           :passage(at) => samples.keyword(script.steps[at].kind)[..1]
           :pause(_) => "*"
           :guard_gap | :padding => "."
+          :leader => panic("the leader isn't drawn")
         })
       }
 

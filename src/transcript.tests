@@ -98,7 +98,7 @@ test "the lamp, the passages and the motor keep the time of a plainly recorded t
     expected.add(match run[0] {
       :passage(at) => "  {from}  [A] {samples.keyword(script.steps[at].kind).pad_end(5)} p{at}\n"
       :pause(lamp) => "  {from}      lamp {lamp} lights\n  {clock(time)}      lamp goes out\n"
-      :guard_gap | :padding => ""
+      :leader | :guard_gap | :padding => ""
     })
   }
 
@@ -130,7 +130,7 @@ test "plainly recorded cassettes play end to end on one clock" (
       expected.add(match run[0] {
         :passage(at) => "  {from}  [{track.letter}] {script.steps[at].caption()}\n"
         :pause(_) => "  {from}      lamp {lamp} lights\n  {clock(time)}      lamp goes out\n"
-        :guard_gap | :padding => ""
+        :leader | :guard_gap | :padding => ""
       })
     }
   }

@@ -1,7 +1,7 @@
 // How long a tape is, and how lengths add up when steps are joined. Nothing here runs.
 part of tape
 
-// Returns the length of the tape that has just these steps.
+// Returns the length of the tape that has just these steps, and no leader.
 pub spec fn playing_time(steps: [Step], tolerance: Tolerance) -> Int {
   ends_after(steps, tolerance).furthest()
 }
@@ -31,8 +31,9 @@ spec fn ends_after(steps: [Step], tolerance: Tolerance) -> Ends {
   }
 }
 
-spec fn is_free_after(free: Positions, steps: [Step], tolerance: Tolerance) -> Bool {
-  ends_after(steps, tolerance) == Ends { a: free[0], b: free[1], c: free[2], d: free[3] }
+spec fn is_free_after(free: Positions, leader: Int, steps: [Step], tolerance: Tolerance) -> Bool {
+  ends_after(steps, tolerance).shifted(leader)
+    == Ends { a: free[0], b: free[1], c: free[2], d: free[3] }
 }
 
 // The tracks line up at a question, so what comes before it only shifts the rest.
