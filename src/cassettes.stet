@@ -74,6 +74,7 @@ pub fn record(take quiz: Quiz) -> List<Cassette> {
 spec fn Cassette.holds(self, quiz: Quiz, from: Int, to: Int) -> Bool {
   @tape.script.steps == quiz.steps_between(from, to)
     and @tape.script.tolerance == quiz.script.tolerance
+    and @tape.script.leader == quiz.script.leader
 }
 
 spec fn Cassette.is_shortest(self) -> Bool {
@@ -188,15 +189,18 @@ fn measure(quiz: Quiz, places: [Int]) -> Runs {
     lengths.push(length_of(quiz.script.steps[places[at - 1]..places[at]], quiz.script.tolerance))
   }
 
-  Runs(lengths, quiz.opening?.length else 0, quiz.closing?.length else 0)
+  Runs(lengths, quiz.opening?.length else 0, quiz.closing?.length else 0, quiz.script.leader)
 }
 
 fn excerpt(quiz: Quiz, from: Int, to: Int) -> Script {
   claim result.steps == quiz.steps_between(from, to) and result.tolerance == quiz.script.tolerance
+  claim result.leader == quiz.script.leader
 
   var steps = List<Step>()
   if from > 0 and quiz.opening is some(opening) { steps.push(opening) }
   steps.extend(quiz.script.steps[from..to])
   if to < quiz.script.steps.size and quiz.closing is some(closing) { steps.push(closing) }
-  Script(steps, quiz.script.tolerance) catch _ { panic("whole questions make a script") }
+  Script(steps, quiz.script.tolerance, quiz.script.leader) catch _ {
+    panic("whole questions make a script")
+  }
 }

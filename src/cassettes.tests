@@ -9,7 +9,9 @@ fn plain_script(quiz: Quiz, from: Int, to: Int) -> Script {
   var steps = copy quiz.script.steps[from..to]
   if quiz.opening is some(step) and from != 0 { steps.insert(0, step) }
   if quiz.closing is some(step) and to != quiz.script.steps.size { steps.push(step) }
-  Script(steps, quiz.script.tolerance) catch _ { panic("steps {from} to {to} aren't a quiz") }
+  Script(steps, quiz.script.tolerance, quiz.script.leader) catch _ {
+    panic("steps {from} to {to} aren't a quiz")
+  }
 }
 
 fn plain_length(quiz: Quiz, from: Int, to: Int) -> Int {
@@ -64,6 +66,25 @@ test "the introduction is never cut off from the first question" {
   expect record(
     quiz_file.parse("{perfect}cassette 14\nsay 5 Karibu!\n{ten_seconds}")
   ) fails DoesNotFit { line: 5, questions: 1, needs: 15_000, capacity: 14_000 }
+}
+
+test "each cassette's leader counts toward its length" {
+  quiz = "{perfect}cassette 23\n{ten_seconds.repeat(4)}"
+  expect record(quiz_file.parse("leader 3\n{quiz}")).map(cassette => cassette.tape.length)
+    == [23_000; 2]
+  expect record(quiz_file.parse("leader 3.001\n{quiz}")).map(cassette => cassette.tape.length)
+    == [13_001; 4]
+}
+
+test "a leader that leaves no room is blamed on the first question" {
+  seconds = each(14, 23, 24, 1_000_000_000)
+  quiz = quiz_file.parse("{perfect}cassette 23\nleader {seconds}\n{ten_seconds.repeat(2)}")
+  _ = record(quiz) catch DoesNotFit(e) {
+    expect e == DoesNotFit { line: 5, questions: 1, needs: (seconds + 10) * 1000, capacity: 23_000 }
+    return
+  }
+
+  panic("the quiz was accepted")
 }
 
 test "each cassette may be as long as the longest tape" {

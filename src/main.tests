@@ -718,3 +718,193 @@ test "a leader below the top is refused" with scenarios {
       == refusal(`bad:3: "leader" applies to the whole tape, so it has to be at the top`)
   })
 }
+
+const lesson_with_leaders = """
+  cassette 32
+  leader 4
+  opening 2 Karibu tena!
+  closing 3 Put in the next cassette.
+  say 6 Karibu!
+  ask 5 What is two and two? A, 3. B, 4.
+  pause 4
+  reply B 1 Yes!
+  reply ACD 2 It is four.
+  ask 14 Here is a long story. Who sold the goat? A, Amani. B, Baraka.
+  pause 2
+  reply A 1 Yes!
+  reply BCD 3 It was Amani.
+  """
+
+test "cues starts every cassette with the leader, before its opening" with scenarios {
+  with_tool(() => {
+    write_file("long", lesson_with_leaders)
+    expected = """
+      Cassette 1 of 2, question 1
+
+      Track A, with 0 s of padding
+        0:00.000  0:04.000  (leader)
+        0:04.000  0:10.000  say   Karibu!
+        0:10.000  0:15.000  ask   What is two and two? A, 3. B, 4.
+        0:15.000  0:19.200  (answer pause, lamp 1)
+        0:19.200  0:19.305  (guard gap)
+        0:19.305  0:21.305  reply It is four.
+        0:21.305  0:24.305  say   Put in the next cassette.
+
+      Track B, with 1 s of padding
+        0:00.000  0:04.000  (leader)
+        0:04.000  0:10.000  say   Karibu!
+        0:10.000  0:15.000  ask   What is two and two? A, 3. B, 4.
+        0:15.000  0:19.200  (answer pause, lamp 1)
+        0:19.200  0:19.305  (guard gap)
+        0:19.305  0:20.305  reply Yes!
+        0:20.305  0:23.305  say   Put in the next cassette.
+        0:23.305  0:24.305  (padding)
+
+      Track C, with 0 s of padding
+        0:00.000  0:04.000  (leader)
+        0:04.000  0:10.000  say   Karibu!
+        0:10.000  0:15.000  ask   What is two and two? A, 3. B, 4.
+        0:15.000  0:19.200  (answer pause, lamp 1)
+        0:19.200  0:19.305  (guard gap)
+        0:19.305  0:21.305  reply It is four.
+        0:21.305  0:24.305  say   Put in the next cassette.
+
+      Track D, with 0 s of padding
+        0:00.000  0:04.000  (leader)
+        0:04.000  0:10.000  say   Karibu!
+        0:10.000  0:15.000  ask   What is two and two? A, 3. B, 4.
+        0:15.000  0:19.200  (answer pause, lamp 1)
+        0:19.200  0:19.305  (guard gap)
+        0:19.305  0:21.305  reply It is four.
+        0:21.305  0:24.305  say   Put in the next cassette.
+
+      The tape plays for 0:24.305, and is 1.16 m long.
+
+      Cassette 2 of 2, question 2
+
+      Track A, with 2 s of padding
+        0:00.000  0:04.000  (leader)
+        0:04.000  0:06.000  say   Karibu tena!
+        0:06.000  0:20.000  ask   Here is a long story. Who sold the goat? A, Amani. B, Baraka.
+        0:20.000  0:22.100  (answer pause, lamp 2)
+        0:22.100  0:22.205  (guard gap)
+        0:22.205  0:23.205  reply Yes!
+        0:23.205  0:25.205  (padding)
+
+      Track B, with 0 s of padding
+        0:00.000  0:04.000  (leader)
+        0:04.000  0:06.000  say   Karibu tena!
+        0:06.000  0:20.000  ask   Here is a long story. Who sold the goat? A, Amani. B, Baraka.
+        0:20.000  0:22.100  (answer pause, lamp 2)
+        0:22.100  0:22.205  (guard gap)
+        0:22.205  0:25.205  reply It was Amani.
+
+      Track C, with 0 s of padding
+        0:00.000  0:04.000  (leader)
+        0:04.000  0:06.000  say   Karibu tena!
+        0:06.000  0:20.000  ask   Here is a long story. Who sold the goat? A, Amani. B, Baraka.
+        0:20.000  0:22.100  (answer pause, lamp 2)
+        0:22.100  0:22.205  (guard gap)
+        0:22.205  0:25.205  reply It was Amani.
+
+      Track D, with 0 s of padding
+        0:00.000  0:04.000  (leader)
+        0:04.000  0:06.000  say   Karibu tena!
+        0:06.000  0:20.000  ask   Here is a long story. Who sold the goat? A, Amani. B, Baraka.
+        0:20.000  0:22.100  (answer pause, lamp 2)
+        0:22.100  0:22.205  (guard gap)
+        0:22.205  0:25.205  reply It was Amani.
+
+      The tape plays for 0:25.205, and is 1.20 m long.
+
+      """
+    expect run_command("cues long") == CommandResult { stdout: expected }
+  })
+}
+
+test "map starts every cassette where its leader ends" with scenarios {
+  with_tool(() => {
+    write_file("long", lesson_with_leaders)
+    expected = """
+      Cassette 1 of 2, question 1
+
+      Introduction, 0:04.000 to 0:10.000
+        A ssssssssssssssssssssssssssssssssssssssssssssssssssssssssssssssssssssssss
+        B ssssssssssssssssssssssssssssssssssssssssssssssssssssssssssssssssssssssss
+        C ssssssssssssssssssssssssssssssssssssssssssssssssssssssssssssssssssssssss
+        D ssssssssssssssssssssssssssssssssssssssssssssssssssssssssssssssssssssssss
+
+      Question 1, 0:10.000 to 0:24.305
+        A ?????????????????????????*********************.rrrrrrrrrrsssssssssssssss
+        B ?????????????????????????*********************.rrrrrsssssssssssssss.....
+        C ?????????????????????????*********************.rrrrrrrrrrsssssssssssssss
+        D ?????????????????????????*********************.rrrrrrrrrrsssssssssssssss
+
+      Cassette 2 of 2, question 2
+
+      Introduction, 0:04.000 to 0:06.000
+        A ssssssssssssssssssssssssssssssssssssssssssssssssssssssssssssssssssssssss
+        B ssssssssssssssssssssssssssssssssssssssssssssssssssssssssssssssssssssssss
+        C ssssssssssssssssssssssssssssssssssssssssssssssssssssssssssssssssssssssss
+        D ssssssssssssssssssssssssssssssssssssssssssssssssssssssssssssssssssssssss
+
+      Question 2, 0:06.000 to 0:25.205
+        A ????????????????????????????????????????????????????********.rrrr.......
+        B ????????????????????????????????????????????????????********.rrrrrrrrrrr
+        C ????????????????????????????????????????????????????********.rrrrrrrrrrr
+        D ????????????????????????????????????????????????????********.rrrrrrrrrrr
+
+      ? question   * answer pause   r reply   h hint   s shared passage   . silence
+
+      """
+    expect run_command("map long") == CommandResult { stdout: expected }
+  })
+}
+
+test "a cassette starts at the start of its leader" with scenarios {
+  with_tool(() => {
+    write_file("long", lesson_with_leaders)
+    write_file(
+      "class",
+      "pupil Wanjiru\npress B 2 after lamp 1\npress D at 0:26\npress A 1 after lamp 2",
+    )
+    expected = """
+      Wanjiru, with the motor at 100%
+        0:04.000  [A] say   Karibu!
+        0:10.000  [A] ask   What is two and two? A, 3. B, 4.
+        0:15.000      lamp 1 lights
+        0:17.000      presses B
+        0:19.200      lamp goes out
+        0:19.305  [B] reply Yes!
+        0:20.305  [B] say   Put in the next cassette.
+        0:24.305      cassette 2 starts
+        0:26.000      presses D
+        0:28.305  [D] say   Karibu tena!
+        0:30.305  [D] ask   Here is a long story. Who sold the goat? A, Amani. B, Baraka.
+        0:44.305      lamp 2 lights
+        0:45.305      presses A
+        0:46.405      lamp goes out
+        0:46.510  [A] reply Yes!
+        0:49.510      motor stops
+
+      """
+    expect run_command("play long class") == CommandResult { stdout: expected }
+  })
+}
+
+test "every leader counts toward the 31 years" with scenarios {
+  with_tool(() => {
+    write_file("class", "pupil P")
+    top = "{perfect}cassette 500000001\nleader 499999990\n{question(1)}"
+    write_file("long", "{top}{question(2)}")
+    expect run_command("play long class").stdout.ends_with("16666666:40.000      motor stops\n")
+
+    write_file("long", "{top}{question(2, 7)}")
+    expect run_command("play long class")
+      == refusal("long: the cassettes would play for more than 31 years")
+
+    write_file("long", "leader 1000000000\n{question(1)}")
+    expect run_command(each("cues long", "map long", "play long class"))
+      == refusal("long:2: the tape would play for more than 31 years")
+  })
+}

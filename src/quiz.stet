@@ -21,8 +21,12 @@ pub spec fn Quiz.fits(self, cuts: [Int], limit: Int) -> Bool {
     and (every at in 1..cuts.size - 1 { may_cut_before(@script.steps, cuts[at]) })
     and every at in 1..cuts.size {
       0 <= cuts[at - 1] < cuts[at] <= @script.steps.size
-        and playing_time(@steps_between(cuts[at - 1], cuts[at]), @script.tolerance) <= limit
+        and @length_between(cuts[at - 1], cuts[at]) <= limit
     }
+}
+
+pub spec fn Quiz.length_between(self, from: Int, to: Int) -> Int {
+  @script.leader + playing_time(@steps_between(from, to), @script.tolerance)
 }
 
 pub spec fn may_cut_before(steps: [Step], at: Int) -> Bool {
@@ -32,7 +36,7 @@ pub spec fn may_cut_before(steps: [Step], at: Int) -> Bool {
     and has_question_before(steps, at)
 }
 
-// Returns all that is on the cassette between two cuts.
+// Returns all that is recorded on the cassette between two cuts.
 pub spec fn Quiz.steps_between(self, from: Int, to: Int) -> [Step] {
   @opening_at(from) + @script.steps[from..to] + @closing_at(to)
 }

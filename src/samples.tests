@@ -136,7 +136,7 @@ pub fn Course.quiz(self) -> Quiz {
   }
 
   Quiz {
-    script: Script(steps, tolerance),
+    script: Script(steps, tolerance, @first.leader else 0),
     capacity: @capacity,
     opening: @opening.map(length => Step { ..say(length), words: "opening" }),
     closing: @closing.map(length => Step { ..say(length), words: "closing" }),

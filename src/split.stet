@@ -11,21 +11,22 @@ pub type Runs {
   pub readonly totals: List<i128>,
   pub readonly opening: Millis,
   pub readonly closing: Millis,
+  pub readonly leader: Millis,
 }
   claim @totals.size >= 2
   claim every later in 0..@totals.size {
     every at in 0..later { @totals[at] <= @totals[later] }
   }
 
-pub fn Runs.new(lengths: [Millis], opening: Millis, closing: Millis) -> Runs {
+pub fn Runs.new(lengths: [Millis], opening: Millis, closing: Millis, leader: Millis = 0) -> Runs {
   require lengths.size > 0
   claim result.totals.size == lengths.size + 1
   claim every at, total in result.totals { total == lengths[..at].sum() }
-  claim result.opening == opening and result.closing == closing
+  claim result.opening == opening and result.closing == closing and result.leader == leader
 
   var totals: List<i128> = [0]
   for at, length in lengths { totals.push(totals[at] + length) }
-  Runs { totals, opening, closing }
+  Runs { totals, opening, closing, leader }
 }
 
 pub fn Runs.count(self) -> Int { @totals.size - 1 }
@@ -36,12 +37,13 @@ fn Runs.length(self, from: Int, to: Int) -> i128 {
 
   opening = if from > 0 { @opening } else { 0 }
   closing = if to < @count() { @closing } else { 0 }
-  @totals[to] - @totals[from] + opening + closing
+  @totals[to] - @totals[from] + @leader + opening + closing
 }
 
 // Claims use this in place of `length`, so that a slip there can't change them too.
 pub spec fn Runs.needs(self, from: Int, to: Int) -> Int {
-  (if from == 0 { 0 } else { @opening })
+  @leader
+    + (if from == 0 { 0 } else { @opening })
     + @totals[to]
     - @totals[from]
     + (if to == @totals.size - 1 { 0 } else { @closing })

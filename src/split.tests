@@ -33,18 +33,22 @@ fn check_against_every_split(
   lengths: [Millis],
   opening: Millis,
   closing: Millis,
+  leader: Millis,
   capacity: Millis,
 ) {
-  runs = Runs(lengths, opening, closing)
+  runs = Runs(lengths, opening, closing, leader)
   expected = plain_split.choose(
     List.filled_by(lengths.size + 1, at => at),
     capacity,
-    (from, to) => { plain_length(lengths, opening, closing, from, to) },
+    (from, to) => { leader + plain_length(lengths, opening, closing, from, to) },
   )
 
   cuts = runs.best_split(capacity) catch e {
     expect expected is none
-    alone = List.filled_by(lengths.size, at => plain_length(lengths, opening, closing, at, at + 1))
+    alone = List.filled_by(lengths.size, at => {
+      leader + plain_length(lengths, opening, closing, at, at + 1)
+    })
+
     expect alone.find_where(length => length > capacity) == e.run and alone[e.run] == e.needs
     return
   }
@@ -60,11 +64,11 @@ fn plain_length(lengths: [Millis], opening: Millis, closing: Millis, from: Int, 
 }
 
 test "agrees with trying every split, for every small quiz of four runs" {
-  (opening, closing) = (each(0, 1, 4), each(0, 1, 4))
+  (opening, closing, leader) = (each(0, 1, 4), each(0, 1, 4), each(0, 2))
   for pattern in 0..81 {
     lengths = [1, 3, 9, 27].map(place => Millis(1 + pattern / place % 3))
     for capacity in 1..=12 {
-      check_against_every_split(lengths, opening, closing, capacity)
+      check_against_every_split(lengths, opening, closing, leader, capacity)
     }
   }
 }
@@ -77,8 +81,9 @@ test "agrees with trying every split, for longer ones" (
   more: [Short?; 9],
   opening: Short,
   closing: Short,
+  leader: Short,
   capacity: Roomy,
 ) {
   lengths = ([first] + more.filter_map(length => length)).map(length => Millis(length + 1))
-  check_against_every_split(lengths, opening, closing, capacity)
+  check_against_every_split(lengths, opening, closing, leader, capacity)
 }

@@ -112,7 +112,8 @@ test "plainly recorded cassettes play end to end on one clock" (
   track: Track,
 ) {
   var quiz = course.quiz()
-  quiz.script = Script(quiz.script.steps, Tolerance { ..quiz.script.tolerance, switch_time: 0 })
+  tolerance = Tolerance { ..quiz.script.tolerance, switch_time: 0 }
+  quiz.script = Script(quiz.script.steps, tolerance, quiz.script.leader)
   all = cassettes.record(quiz) catch _ { return }
   var expected = "P, with the motor at {speed}%\n  0:00.000      presses {track.letter}\n"
   var position = 0, time = 0, lamp = 0

@@ -12,9 +12,10 @@ awk 'BEGIN {
 }'
 
 # Each question takes 14.1 seconds. The arguments are the lengths of a cassette and of its closing,
-# how many cassettes that takes, and what is on the last.
+# how many cassettes that takes, what is on the last, and any leader.
 check() {
   printf 'fastest 100%%\ncassette %s\nopening 2 Karibu!\nclosing %s Swap me.\n' "$1" "$2" > quiz
+  echo "leader ${5:-0}" >> quiz
   cat questions >> quiz
 
   "$PROGRAM" cues quiz > out
@@ -34,3 +35,6 @@ check() {
 check 20000:00 3 2 'questions 50001 to 100000'
 check 5:00 3 5000 'questions 99981 to 100000'
 check 20 3 100000 'question 100000'
+
+# These leaders leave room for 19 questions, and not 20.
+check 5:00 3 5264 'questions 99998 to 100000' 16

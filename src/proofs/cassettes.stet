@@ -24,6 +24,7 @@ spec fn measures(quiz: Quiz, places: [Int], runs: Runs) -> Bool {
     and runs.totals.size == places.size
     and runs.opening == (quiz.opening?.length else 0)
     and runs.closing == (quiz.closing?.length else 0)
+    and runs.leader == quiz.script.leader
     and every at, place in places { runs.totals[at] == time_until(quiz, place) }
 }
 
@@ -43,8 +44,7 @@ proof fn time_between(quiz: Quiz, from: Int, to: Int) {
 proof fn needs_its_playing_time(quiz: Quiz, places: [Int], runs: Runs, from: Int, to: Int) {
   require measures(quiz, places, runs) and 0 <= from < to < places.size
 
-  claim runs.needs(from, to)
-    == playing_time(quiz.steps_between(places[from], places[to]), quiz.script.tolerance)
+  claim runs.needs(from, to) == quiz.length_between(places[from], places[to])
 
   spec tolerance = quiz.script.tolerance
   spec body = quiz.script.steps[places[from]..places[to]]
@@ -80,8 +80,7 @@ proof fn fits_either_way(
 
   prove every at in 1..cuts.size {
     if cuts[at - 1] < cuts[at] {
-      runs.needs(cuts[at - 1], cuts[at])
-        == playing_time(quiz.steps_between(at_steps[at - 1], at_steps[at]), quiz.script.tolerance)
+      runs.needs(cuts[at - 1], cuts[at]) == quiz.length_between(at_steps[at - 1], at_steps[at])
     }
   } by {
     if cuts[at - 1] < cuts[at] {
