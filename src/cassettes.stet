@@ -44,6 +44,11 @@ pub fn record(take quiz: Quiz) -> List<Cassette> {
     }
   }
 
+  // Every tape has the quiz's leader, even without `cassette`.
+  claim if succeeds {
+    every cassette in result { cassette.tape.script.leader == (old quiz).script.leader }
+  }
+
   claim if fails DoesNotFit {
     (old quiz).capacity is some(limit)
       and every rival: List<Int> { not (old quiz).fits(rival, limit) }

@@ -19,6 +19,7 @@ pub fn on_track(tape: Tape, track: Track) -> List<Cue> {
   claim never panics
   claim is_unbroken(result) and end_of(result) == tape.length
   claim every cue in result { is_true_to(tape, track, cue) }
+  claim every cue in result { respects_leader(tape, cue) }
   claim every at, step in tape.script.steps {
     if step.is_written_for(track) { has_step(tape, track, at, result) }
   }
@@ -29,7 +30,8 @@ pub fn on_track(tape: Tape, track: Track) -> List<Cue> {
     invariant pauses == pauses_before(tape.script.steps, at)
     invariant is_unbroken(cues) and end_of(cues) <= tape.length
     invariant at == tape.starts.size or end_of(cues) <= tape.start(at, track)
-    invariant every cue in cues { is_true_to(tape, track, cue) }
+    invariant end_of(cues) >= tape.script.leader
+    invariant every cue in cues { is_true_to(tape, track, cue) and respects_leader(tape, cue) }
     invariant every done in 0..at {
       if tape.script.steps[done].is_written_for(track) { has_step(tape, track, done, cues) }
     }
@@ -69,6 +71,12 @@ pub spec fn is_true_to(tape: Tape, track: Track, cue: Cue) -> Bool {
   cue.content is :leader | :padding | :guard_gap or any at, step in tape.script.steps {
     step.is_written_for(track) and shows(tape, track, at, cue)
   }
+}
+
+// The leader is one cue, and every other cue, even padding, comes after it.
+spec fn respects_leader(tape: Tape, cue: Cue) -> Bool {
+  leader = tape.script.leader
+  if cue.content is :leader { cue.from == 0 and cue.to == leader } else { cue.from >= leader }
 }
 
 pub spec fn has_step(tape: Tape, track: Track, at: Int, cues: [Cue]) -> Bool {

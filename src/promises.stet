@@ -109,6 +109,13 @@ pub proof fn nobody_speaks_in_a_pause(
   prove tape.start(pause, listening) == tape.start(pause, track)
 }
 
+// The step may be a passage or a pause.
+pub proof fn nothing_falls_on_the_leader(tape: Tape, step: Size, track: Track) {
+  require step < tape.script.steps.size
+
+  claim tape.start(step, track) >= tape.script.leader
+}
+
 pub proof fn thinking_time_is_never_cut(tape: Tape, pause: Size, track: Track, motor: Motor) {
   require tape.script.steps.get(pause) is some(step) and step.kind is :pause
   require motor.speed <= tape.script.tolerance.fastest
