@@ -108,13 +108,21 @@ spec fn Playback.joins(self, cassettes: [Cassette]) -> Bool {
     }
 }
 
+spec fn Playback.has_blank_leaders(self, cassettes: [Cassette]) -> Bool {
+  every at, cassette in cassettes {
+    @tape.is_blank(time_on(cassettes[..at]), cassette.tape.script.leader)
+  }
+}
+
 // Returns none if the cassettes add up to more than the largest position.
 pub fn end_to_end(take cassettes: List<Cassette>) -> Playback? {
   claim if result is some(joined) { joined.joins(old cassettes) }
+  claim if result is some(joined) { joined.has_blank_leaders(old cassettes) }
 
   var playback = Playback { tape: cassettes.remove(0).tape }
   for at, cassette in take cassettes {
     invariant playback.joins((old cassettes)[..at + 1])
+    invariant playback.has_blank_leaders((old cassettes)[..at + 1])
 
     playback.swaps.push(playback.tape.length)
     if not playback.tape.append(take cassette.tape) { return none }

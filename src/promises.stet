@@ -116,6 +116,21 @@ pub proof fn nothing_falls_on_the_leader(tape: Tape, step: Size, track: Track) {
   claim tape.start(step, track) >= tape.script.leader
 }
 
+// In `play`, each cassette's leader is such a stretch, as `end_to_end` claims.
+pub proof fn a_blank_stretch_is_silent(
+  tape: Tape,
+  motor: Motor,
+  presses: Presses,
+  from: Millis,
+  length: Millis,
+) {
+  require tape.is_blank(from, length)
+
+  claim every part in toy.play(tape, motor, presses) {
+    part.to <= from or part.from >= from + length
+  }
+}
+
 pub proof fn thinking_time_is_never_cut(tape: Tape, pause: Size, track: Track, motor: Motor) {
   require tape.script.steps.get(pause) is some(step) and step.kind is :pause
   require motor.speed <= tape.script.tolerance.fastest

@@ -163,6 +163,15 @@ pub fn Tape.append(edit self, take next: Tape) -> Bool {
       and @has_copy(old next, old @starts.size, old @length, (old self).lamps())
   }
 
+  // The leader of `next` is left blank, and so is all that was blank before.
+  claim if result {
+    @is_blank(old @length, (old next).script.leader) and every from: Int {
+      every length: Int {
+        if (old self).is_blank(from, length) { @is_blank(from, length) }
+      }
+    }
+  }
+
   offset = @length
   @length = Millis.of(offset + next.length) else return false
   for start in next.starts {
@@ -171,6 +180,15 @@ pub fn Tape.append(edit self, take next: Tape) -> Bool {
 
   @script.append(take next.script)
   true
+}
+
+// The tape has a stretch of this length, on which no track has a passage, a pause or a guard gap.
+pub spec fn Tape.is_blank(self, from: Int, length: Int) -> Bool {
+  from + length <= @length and every at in 0..@starts.size {
+    every track: Track {
+      end_of(@script, @starts, at, track) <= from or @starts[at][Int(track)] >= from + length
+    }
+  }
 }
 
 pub spec fn Tape.lamps(self) -> Int { pauses_before(@script.steps, @script.steps.size) }
