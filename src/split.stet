@@ -139,6 +139,7 @@ fn Runs.fill(self, limit: Millis) -> List<Int>? {
 
     var to = from
     while to + 1 < @count() and @length(from, to + 1) <= limit {
+      // The cassette is still empty, or what it has so far fits.
       invariant from <= to < @count() and (to == from or @needs(from, to) <= limit)
 
       to += 1

@@ -51,6 +51,8 @@ proof fn needs_its_playing_time(quiz: Quiz, places: [Int], runs: Runs, from: Int
   time_between(quiz, places[from], places[to])
   if from > 0 and quiz.opening is some(opening) {
     tape.adds_up_at_a_question([opening], body, tolerance)
+
+    // By itself, the opening takes just its own length.
     tape.a_shared_passage_adds_its_length([], opening, tolerance)
   }
 
