@@ -908,3 +908,22 @@ test "every leader counts toward the 31 years" with scenarios {
       == refusal("long:2: the tape would play for more than 31 years")
   })
 }
+
+test "every command refuses a second setting, even one that says the same" with scenarios {
+  with_tool(() => {
+    write_file("class", "pupil P")
+    command = each("cues bad", "map bad", "play bad class")
+    closings = "closing 1 Well done.\nclosing 3 Put in the next cassette.\n"
+    half_of_ten = """
+      ask 5 What is half of ten? A, 5. B, 2.
+      pause 4
+      reply A 1 Yes!
+      reply BCD 2 It is five.
+      """
+    write_file("bad", "cassette 20\n{closings}{two_and_two}\n{half_of_ten}")
+    expect run_command(command) == refusal(`bad:3: "closing" is already set on line 2`)
+
+    write_file("bad", "leader 0\nswitch 0.2\n# From the other file.\nleader 0\n{two_and_two}")
+    expect run_command(command) == refusal(`bad:4: "leader" is already set on line 1`)
+  })
+}
