@@ -55,6 +55,53 @@ test "a leader is a time at the top, which may be 0, and the later of two counts
   expect mistake_in("leader {time}") == mistake_in("switch {time}")
 }
 
+type Setting = switch | fastest | leader | cassette | opening | closing
+
+// With only two values, a setting that is written twice often says the same.
+type Value = Int where 100 <= it <= 101
+
+table unit(setting: Setting) -> Str {
+  :fastest             => "%"
+  :opening or :closing => " Hi"
+  else                 => ""
+}
+
+fn value_in(quiz: Quiz, setting: Setting) -> Int? {
+  match setting {
+    :switch => quiz.script.tolerance.switch_time / 1000
+    :fastest => Int(quiz.script.tolerance.fastest)
+    :leader => quiz.script.leader / 1000
+    :cassette => (try quiz.capacity) / 1000
+    :opening => (try quiz.opening).length / 1000
+    :closing => (try quiz.closing).length / 1000
+  }
+}
+
+test "every setting that is written counts, or the first repeat is refused" (
+  drawn: [(Setting, Value)?; 7],
+) {
+  written = drawn.filter_map(line => line)
+  top = written.map(((setting, value)) => "{setting.name} {value}{unit(setting)}\n").join("")
+  for at, (setting, _) in written {
+    if written[..at].find_where(((earlier, _)) => earlier == setting) is some(first) {
+      expect mistake_in("{top}{one_question}")
+        == "{at + 1}: \"{setting.name}\" is already set on line {first + 1}"
+      return
+    }
+  }
+
+  quiz = parse("{top}{one_question}")
+  for (setting, value) in written { expect value_in(quiz, setting) == Int(value) }
+}
+
+test "any setting is refused the second time, wherever that is" {
+  setting = each(Setting.all)
+  line = "{setting.name} 100{unit(setting)}"
+  (between, second) = each(("", 3), ("# More\n\n", 5), ("{one_question}\n", 6))
+  expect mistake_in("\n{line}\n{between}{line}\n{one_question}")
+    == "{second}: \"{setting.name}\" is already set on line 2"
+}
+
 test "names the mistake in a line" {
   expect mistake_in("\nsing 1 La")
     == "2: expected say, ask, pause, reply, hint, keep, switch, fastest, leader, cassette, "
