@@ -16,6 +16,7 @@ None.
 9. Every question is on exactly one cassette, in order, with all its pauses, replies and hints, and
    `keep` is always obeyed.
 10. Every rule for a tape holds for each cassette.
+11. No setting that I wrote is silently replaced by another.
 
 The studio records from the cue sheet, so the sheet has to keep these rules too, and to number the
 lamps as a pupil's script does.
@@ -56,7 +57,7 @@ lamps as a pupil's script does.
 - The limit of 31 years covers each tape, leader included, and in `play` their total. With
   `cassette`, a question, or a run joined by `keep`, that passes 31 years by itself is refused as
   such a tape. One that only passes it with the leader is refused for not fitting its cassette.
-- If a quiz gives a setting twice, the later one counts.
+- A second setting is refused as a repeat even if it's also below the top, or has a bad value.
 - Files are UTF-8, and one that isn't counts as a failed read. Lines end with LF or CR LF, and any
   other line break, such as a lone CR, is refused even in a comment.
 - Outside comments, a control character other than a tab is refused, and so is a mark that changes

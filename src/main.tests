@@ -714,6 +714,9 @@ test "play passes the leader in silence, and a press during it changes the track
 test "a leader below the top is refused" with scenarios {
   with_tool(() => {
     write_file("bad", "leader 5\nsay 4 Karibu!\nleader 6\n{two_and_two}")
+    expect run_command("cues bad") == refusal(`bad:3: "leader" is already set on line 1`)
+
+    write_file("bad", "switch 5\nsay 4 Karibu!\nleader 6\n{two_and_two}")
     expect run_command("cues bad")
       == refusal(`bad:3: "leader" applies to the whole tape, so it has to be at the top`)
   })

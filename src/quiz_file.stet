@@ -11,15 +11,21 @@ const keywords =
 pub fn parse(text: Str) -> Quiz {
   var steps = List<Step>(), tolerance = Tolerance {}, leader: Millis = 0
   var capacity: Millis? = none, opening: Announcement? = none, closing: Announcement? = none
-  var has_question = false
+  var setting_lines = Map<Text, Int>(), has_question = false
   var open_keep: Int? = none  // the line of a `keep` that hasn't had its question yet
   source.each_line(text, (edit line) => {
     keyword = line.word()
+    if keyword is "switch" | "fastest" | "leader" | "cassette" | "opening" | "closing" {
+      if setting_lines.get(keyword) is some(first) {
+        fail line.mistake("\"{keyword}\" is already set on line {first}")
+      }
 
-    // A setting halfway down would look as if it applied only from there on.
-    is_setting = keyword is "switch" | "fastest" | "leader" | "cassette" | "opening" | "closing"
-    if is_setting and not steps.is_empty() {
-      fail line.mistake("\"{keyword}\" applies to the whole tape, so it has to be at the top")
+      // A setting halfway down would look as if it applied only from there on.
+      if not steps.is_empty() {
+        fail line.mistake("\"{keyword}\" applies to the whole tape, so it has to be at the top")
+      }
+
+      setting_lines[keyword] = line.number
     }
 
     match keyword {

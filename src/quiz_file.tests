@@ -40,16 +40,16 @@ test "ignores a byte-order mark, blanks around a line, and an escape code in a c
   expect quiz.script.steps[0] == Step { kind: :say, length: 1000, words: "Hi", line: 3 }
 }
 
-test "a setting has a default, and the later of two counts" {
+test "a setting has a default" {
   expect parse(one_question).script.tolerance == Tolerance { switch_time: 100, fastest: 105 }
-  expect parse("switch 2\nfastest 100%\nswitch 0\nfastest 1000%\n{one_question}").script.tolerance
+  expect parse("switch 0\nfastest 1000%\n{one_question}").script.tolerance
     == Tolerance { switch_time: 0, fastest: 1000 }
 }
 
-test "a leader is a time at the top, which may be 0, and the later of two counts" {
+test "a leader is a time at the top, which may be 0" {
   expect parse(one_question).script.leader == 0
-  expect parse("leader 2\nleader 1:00.5\n{one_question}").script.leader == 60_500
-  expect parse("leader 2\nleader 0\n{one_question}").script.leader == 0
+  expect parse("leader 1:00.5\n{one_question}").script.leader == 60_500
+  expect parse("leader 0\n{one_question}").script.leader == 0
 
   time = each("", "-1", "1.0001", "5%", "1000000000.001", "5 seconds")
   expect mistake_in("leader {time}") == mistake_in("switch {time}")
@@ -133,15 +133,14 @@ test "refuses bad settings" {
     == `2: "switch" applies to the whole tape, so it has to be at the top`
 }
 
-test "reads the settings for cassettes, and the later of two counts" {
+test "reads the settings for cassettes" {
   plain = parse(one_question)
   expect plain.capacity is none and plain.opening is none and plain.closing is none
 
-  earlier = "cassette 1\nopening 1 A\nclosing 1 B"
-  quiz = parse("{earlier}\nclosing 3 Swap me.\ncassette 30:00\nopening 2.5 Karibu!\n{one_question}")
+  quiz = parse("closing 3 Swap me.\ncassette 30:00\nopening 2.5 Karibu!\n{one_question}")
   expect quiz.capacity == 1_800_000
-  expect quiz.opening == Step { kind: :say, length: 2500, words: "Karibu!", line: 6 }
-  expect quiz.closing == Step { kind: :say, length: 3000, words: "Swap me.", line: 4 }
+  expect quiz.opening == Step { kind: :say, length: 2500, words: "Karibu!", line: 3 }
+  expect quiz.closing == Step { kind: :say, length: 3000, words: "Swap me.", line: 1 }
   expect quiz.script.steps.size == 3
 }
 
