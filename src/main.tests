@@ -930,3 +930,26 @@ test "every command refuses a second setting, even one that says the same" with 
     expect run_command(command) == refusal(`bad:4: "leader" is already set on line 1`)
   })
 }
+
+// Each question takes two seconds more than it takes to ask, on a perfect toy.
+fn quick_questions(lengths: [Int]) -> Text {
+  lengths.map(length => "ask {length} Why?\npause 1\nreply ABCD 1 No.\n").join("")
+}
+
+test "a question that fits beside its neighbour isn't blamed" with scenarios {
+  with_tool(() => {
+    write_file("class", "pupil P")
+    write_file("bad", "cassette 20\nopening 8 Welcome back.\n{quick_questions([1, 11, 30])}")
+    expect run_command(each("cues bad", "map bad", "play bad class"))
+      == refusal("bad:9: this question needs a cassette of 0:40.155, but one holds 0:20.000")
+  })
+}
+
+test "a blamed question needs the shortest cassette that could carry it" with scenarios {
+  with_tool(() => {
+    top = "{perfect}leader 2\ncassette 20\nclosing 8 Next cassette.\n"
+    write_file("bad", "{top}{quick_questions([3, 18, 1])}")
+    expect run_command("map bad")
+      == refusal("bad:9: this question needs a cassette of 0:25.000, but one holds 0:20.000")
+  })
+}
