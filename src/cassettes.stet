@@ -20,6 +20,21 @@ pub data Cassette {
 // No split fits. The run of questions that starts on this line is the first that's too long alone.
 pub data DoesNotFit { line: Int, questions: Int, needs: Int, capacity: Millis }
 
+// The question fits on no cassette, and the length that it's said to need is the least that would
+// hold it. Every question before it does fit on one.
+spec fn DoesNotFit.is_fair(self, quiz: Quiz) -> Bool {
+  steps = quiz.script.steps
+  quiz.capacity == @capacity and @needs > @capacity and any at, step in steps {
+    step.kind is :ask
+      and step.line == @line
+      and quiz.has_room_for(at, @needs)
+      and not quiz.has_room_for(at, @needs - 1)
+      and every earlier in 0..at {
+        if steps[earlier].kind is :ask { quiz.has_room_for(earlier, @capacity) }
+      }
+  }
+}
+
 pub fn record(take quiz: Quiz) -> List<Cassette> {
   // No cassette is too long, and no split that fits has fewer.
   claim if succeeds and (old quiz).capacity is some(limit) {
@@ -53,6 +68,8 @@ pub fn record(take quiz: Quiz) -> List<Cassette> {
     (old quiz).capacity is some(limit)
       and every rival: List<Int> { not (old quiz).fits(rival, limit) }
   }
+
+  claim if fails DoesNotFit(blame) { blame.is_fair(old quiz) }
 
   capacity = quiz.capacity else return [Cassette { tape: lay_out(take quiz.script) }]
   cuts = choose_cuts(quiz, capacity)

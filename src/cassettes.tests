@@ -27,11 +27,11 @@ test "agrees with recording every split plainly" (course: Course) {
 
   cassettes = record(quiz) catch DoesNotFit(e) {
     expect expected is none
-    alone = List.filled_by(places.size - 1, at => plain_length(quiz, places[at], places[at + 1]))
-    run = alone.find_where(length => length > course.capacity) else panic("every run fits")
+    blame = plain_split.blame(places, course.capacity, (from, to) => plain_length(quiz, from, to))
+    (run, needs) = blame else panic("every run fits")
     blamed = asks.filter(at => places[run] <= at < places[run + 1])
     expect (e.line, e.questions) == (steps[blamed[0]].line, blamed.size)
-    expect e.needs == alone[run] and e.capacity == course.capacity
+    expect e.needs == needs and e.capacity == course.capacity
     return
   }
 

@@ -20,3 +20,17 @@ pub fn choose(places: [Int], capacity: Int, length: fn(Int, Int) -> Int) -> List
   (_, _, negated) = try fitting.min()
   negated.map(cut => -cut)
 }
+
+// Returns the first run that no cassette of `capacity` could carry, and the shortest that could.
+pub fn blame(places: [Int], capacity: Int, length: fn(Int, Int) -> Int) -> (Int, Int)? {
+  for run in 0..places.size - 1 {
+    var carriers = List<Int>()
+    for from in places[..run + 1] {
+      for to in places[run + 1..] { carriers.push(length(from, to)) }
+    }
+
+    if carriers.min() is some(shortest) and shortest > capacity { return (run, shortest) }
+  }
+
+  none
+}

@@ -25,6 +25,21 @@ pub spec fn Quiz.fits(self, cuts: [Int], limit: Int) -> Bool {
     }
 }
 
+// Some cassette that's no longer than `limit` could carry this step, with its question alone or
+// with any of its neighbours.
+pub spec fn Quiz.has_room_for(self, step: Int, limit: Int) -> Bool {
+  any from in 0..=step {
+    any to in step + 1..=@script.steps.size {
+      @is_edge(from) and @is_edge(to) and @length_between(from, to) <= limit
+    }
+  }
+}
+
+// A cassette may start or end here.
+pub spec fn Quiz.is_edge(self, at: Int) -> Bool {
+  at == 0 or at == @script.steps.size or may_cut_before(@script.steps, at)
+}
+
 pub spec fn Quiz.length_between(self, from: Int, to: Int) -> Int {
   @script.leader + playing_time(@steps_between(from, to), @script.tolerance)
 }

@@ -37,19 +37,18 @@ fn check_against_every_split(
   capacity: Millis,
 ) {
   runs = Runs(lengths, opening, closing, leader)
-  expected = plain_split.choose(
-    List.filled_by(lengths.size + 1, at => at),
-    capacity,
-    (from, to) => { leader + plain_length(lengths, opening, closing, from, to) },
-  )
+  places = List.filled_by(lengths.size + 1, at => Int(at))
+  expected = plain_split.choose(places, capacity, (from, to) => {
+    leader + plain_length(lengths, opening, closing, from, to)
+  })
 
   cuts = runs.best_split(capacity) catch e {
     expect expected is none
-    alone = List.filled_by(lengths.size, at => {
-      leader + plain_length(lengths, opening, closing, at, at + 1)
+    blame = plain_split.blame(places, capacity, (from, to) => {
+      leader + plain_length(lengths, opening, closing, from, to)
     })
 
-    expect alone.find_where(length => length > capacity) == e.run and alone[e.run] == e.needs
+    expect blame == (Int(e.run), e.needs)
     return
   }
 
