@@ -17,6 +17,8 @@ None.
    `keep` is always obeyed.
 10. Every rule for a tape holds for each cassette.
 11. No setting that I wrote is silently replaced by another.
+12. A question that's blamed fits on no cassette, and the length that it's said to need is the least
+    that would hold it.
 
 The studio records from the cue sheet, so the sheet has to keep these rules too, and to number the
 lamps as a pupil's script does.
@@ -33,8 +35,8 @@ lamps as a pupil's script does.
   after the motor has stopped is listed, and does nothing.
 - A `say` between two questions stays on the cassette of the earlier one.
 - A doubled `keep` is refused at the first one.
-- The length that a question is said to need, when no split fits, includes the leader. A leader that
-  fills the cassette by itself is blamed on the first question.
+- A leader that fills the cassette by itself is blamed on the first question.
+- The length that a question is said to need holds that question. A later one may need more.
 - A question that's too long when cut off alone is still accepted if it fits beside others on the
   first cassette, which has no opening, or on the last, which has no closing.
 - `cassette 2 starts` is timed and ordered as `motor stops` would be: at the first millisecond at

@@ -3,7 +3,7 @@ import ./layout { Layout }
 import ./millis { Millis }
 import ./quiz { Quiz, may_cut_before }
 import ./script { Script, Step, has_question_before, pauses_before }
-import ./split { Runs }
+import ./split { Overlong, Runs }
 import ./tape { Tape, lay_out, length_of, playing_time }
 
 part proofs/cassettes
@@ -17,7 +17,8 @@ pub data Cassette {
   lamps_before: Int = 0,
 }
 
-// No split fits. The run of questions that starts on this line is the first that's too long alone.
+// No split fits. The run of questions that starts on this line is the first that fits on no
+// cassette, alone or with its neighbours.
 pub data DoesNotFit { line: Int, questions: Int, needs: Int, capacity: Millis }
 
 // The question fits on no cassette, and the length that it's said to need is the least that would
@@ -156,7 +157,9 @@ fn name_questions(before: Int, count: Int) -> Text {
 
 // Returns the step at which each cassette starts, and then the end of the script.
 fn choose_cuts(quiz: Quiz, capacity: Millis) -> List<Int> {
+  proved require quiz.capacity == capacity
   claim if succeeds { quiz.fits(result, capacity) }
+  claim if fails DoesNotFit(blame) { blame.is_fair(quiz) }
   claim every rival: List<Int> {
     if quiz.fits(rival, capacity) {
       if succeeds { result.size <= rival.size } else { never fails DoesNotFit }
@@ -174,6 +177,7 @@ fn choose_cuts(quiz: Quiz, capacity: Millis) -> List<Int> {
 
   cuts = runs.best_split(capacity) catch e {
     questions = steps[places[e.run]..places[e.run + 1]].filter(step => step.kind is :ask)
+    proof blames_either_way(quiz, places, runs, e, capacity)
     fail DoesNotFit { line: questions[0].line, questions: questions.size, needs: e.needs, capacity }
   }
 

@@ -68,11 +68,28 @@ pub spec fn is_ahead(cuts: [Int], rival: [Int]) -> Bool {
   cuts.size <= rival.size and every at, cut in cuts { rival[at] <= cut }
 }
 
-// No split fits, and this is the first run that doesn't fit on a cassette of its own.
+// Some cassette that's no longer than `limit` could carry this run, alone or with its neighbours.
+pub spec fn Runs.has_room_for(self, run: Int, limit: Int) -> Bool {
+  any from in 0..=run {
+    any to in run + 1..@totals.size { @needs(from, to) <= limit }
+  }
+}
+
+// No split fits. This is the first run that's too long for every cassette that could carry it, and
+// the length of the shortest of those.
 pub data Overlong { run: Size, needs: Int }
+
+pub spec fn Runs.is_first_overlong(self, blame: Overlong, capacity: Int) -> Bool {
+  blame.run < @totals.size - 1
+    and blame.needs > capacity
+    and @has_room_for(blame.run, blame.needs)
+    and not @has_room_for(blame.run, blame.needs - 1)
+    and every earlier in 0..blame.run { @has_room_for(earlier, capacity) }
+}
 
 pub fn Runs.best_split(self, capacity: Millis) -> List<Int> {
   claim if succeeds { @fits(result, capacity) }
+  claim if fails Overlong(blame) { @is_first_overlong(blame, capacity) }
 
   // A quiz is refused only if no split fits, and no split that fits has fewer cassettes.
   claim every rival: List<Int> {
@@ -174,13 +191,25 @@ proof fn Runs.gets_past(self, cuts: [Int], limit: Int, at: Int, run: Int) {
 }
 
 fn Runs.first_overlong(self, capacity: Millis) -> Overlong {
-  claim result.run < @count() and result.needs == @needs(result.run, result.run + 1)
-  claim result.needs > capacity and every run in 0..result.run { @needs(run, run + 1) <= capacity }
+  claim @is_first_overlong(result, capacity)
 
   for run in 0..@count() {
-    needs = @length(run, run + 1)
+    invariant every earlier in 0..run { @has_room_for(earlier, capacity) }
+
+    needs = @shortest_with(run)
     if needs > capacity { return Overlong { run, needs: Int(needs) } }
   }
 
-  panic("a cassette for each run would be a split that fits")
+  panic("if each run fits on some cassette, so does a whole split")
+}
+
+// Returns the length of the shortest cassette that could carry `run`. Its neighbours only add to
+// that, unless they reach the start of the quiz and save the opening, or the end and the closing.
+fn Runs.shortest_with(self, run: Size) -> i128 {
+  require run < @count()
+  claim @has_room_for(run, result) and not @has_room_for(run, result - 1)
+
+  to_its_end = min(@length(run, run + 1), @length(0, run + 1))
+  to_the_last = min(@length(run, @count()), @length(0, @count()))
+  min(to_its_end, to_the_last)
 }

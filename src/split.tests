@@ -16,9 +16,17 @@ test "a run that is too long alone may fit on the first cassette or the last" {
   expect Runs([10, 12, 5], 1, 8).best_split(18) == [0, 1, 3]
 }
 
-test "the first run that is too long alone is blamed, even if it could have been placed" {
-  expect Runs([1, 12, 50], 8, 1).best_split(14) fails Overlong { run: 1, needs: 21 }
+test "the first run that no cassette could carry is blamed" {
+  expect Runs([1, 12, 50], 8, 1).best_split(14) fails Overlong { run: 2, needs: 58 }
+  expect Runs([1, 12, 50], 8, 1).best_split(13) fails Overlong { run: 1, needs: 14 }
   expect Runs([15], 8, 1).best_split(14) fails Overlong { run: 0, needs: 15 }
+}
+
+test "a blamed run needs the least of being alone, first, last, or on the only cassette" {
+  expect Runs([5, 20, 5], 1, 2).best_split(10) fails Overlong { run: 1, needs: 23 }
+  expect Runs([1, 20, 5], 4, 2).best_split(10) fails Overlong { run: 1, needs: 23 }
+  expect Runs([5, 20, 1], 2, 4).best_split(10) fails Overlong { run: 1, needs: 23 }
+  expect Runs([1, 20, 2], 8, 8).best_split(10) fails Overlong { run: 1, needs: 23 }
 }
 
 test "every length may be the largest" {

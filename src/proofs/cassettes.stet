@@ -103,3 +103,54 @@ proof fn fits_by_runs(quiz: Quiz, places: [Int], runs: Runs, at_steps: [Int], li
 
   fits_either_way(quiz, places, runs, by_runs(places, at_steps), at_steps, limit)
 }
+
+proof fn has_room_either_way(
+  quiz: Quiz,
+  places: [Int],
+  runs: Runs,
+  run: Int,
+  step: Int,
+  limit: Int,
+) {
+  require measures(quiz, places, runs) and 0 <= run < places.size - 1
+  require places[run] <= step < places[run + 1]
+
+  claim runs.has_room_for(run, limit) == quiz.has_room_for(step, limit)
+
+  prove every from in 0..=run {
+    every to in run + 1..places.size {
+      runs.needs(from, to) == quiz.length_between(places[from], places[to])
+    }
+  } by {
+    needs_its_playing_time(quiz, places, runs, from, to)
+  }
+}
+
+// Every step before the end of `count` runs is in one of them.
+proof fn has_room_for_all(quiz: Quiz, places: [Int], runs: Runs, count: Int, limit: Int) {
+  require measures(quiz, places, runs) and 0 <= count < places.size
+  require every run in 0..count { runs.has_room_for(run, limit) }
+
+  claim every step in 0..places[count] { quiz.has_room_for(step, limit) }
+
+  if count > 0 {
+    has_room_for_all(quiz, places, runs, count - 1, limit)
+    prove every step in places[count - 1]..places[count] { quiz.has_room_for(step, limit) } by {
+      has_room_either_way(quiz, places, runs, count - 1, step, limit)
+    }
+  }
+}
+
+proof fn blames_either_way(quiz: Quiz, places: [Int], runs: Runs, blame: Overlong, limit: Int) {
+  require measures(quiz, places, runs) and runs.is_first_overlong(blame, limit)
+
+  claim every step in 0..places[blame.run] { quiz.has_room_for(step, limit) }
+  claim every step in places[blame.run]..places[blame.run + 1] {
+    quiz.has_room_for(step, blame.needs) and not quiz.has_room_for(step, blame.needs - 1)
+  } by {
+    has_room_either_way(quiz, places, runs, blame.run, step, blame.needs)
+    has_room_either_way(quiz, places, runs, blame.run, step, blame.needs - 1)
+  }
+
+  has_room_for_all(quiz, places, runs, blame.run, limit)
+}
