@@ -79,6 +79,10 @@ pub spec fn Runs.has_room_for(self, run: Int, limit: Int) -> Bool {
 // the length of the shortest of those.
 pub data Overlong { run: Size, needs: Int }
 
+spec fn Runs.has_overlong(self, capacity: Int) -> Bool {
+  any run in 0..@totals.size - 1 { not @has_room_for(run, capacity) }
+}
+
 pub spec fn Runs.is_first_overlong(self, blame: Overlong, capacity: Int) -> Bool {
   blame.run < @totals.size - 1
     and blame.needs > capacity
@@ -145,6 +149,8 @@ fn Runs.fill(self, limit: Millis) -> List<Int>? {
     if @fits(rival, limit) { result is some(cuts) and is_ahead(cuts, rival) }
   }
 
+  claim if result is none { @has_overlong(limit) }
+
   var cuts: List<Int> = [0], from = 0
 
   // The last cassette has no closing, so all the rest may fit where only some of it wouldn't.
@@ -153,6 +159,9 @@ fn Runs.fill(self, limit: Millis) -> List<Int>? {
     invariant every rival: List<Int> {
       if @fits(rival, limit) { is_ahead(cuts, rival) }
     }
+
+    // The first cassette had no room for the next run.
+    invariant from == 0 or (@needs(0, from + 1) > limit and @needs(0, @count()) > limit)
 
     var to = from
     while to + 1 < @count() and @length(from, to + 1) <= limit {
@@ -167,6 +176,7 @@ fn Runs.fill(self, limit: Millis) -> List<Int>? {
         if @fits(rival, limit) { @gets_past(rival, limit, cuts.size - 1, from) }
       }
 
+      prove not @has_room_for(from, limit)
       return none
     }
 
@@ -191,6 +201,7 @@ proof fn Runs.gets_past(self, cuts: [Int], limit: Int, at: Int, run: Int) {
 }
 
 fn Runs.first_overlong(self, capacity: Millis) -> Overlong {
+  proved require @has_overlong(capacity)
   claim @is_first_overlong(result, capacity)
 
   for run in 0..@count() {
@@ -200,7 +211,7 @@ fn Runs.first_overlong(self, capacity: Millis) -> Overlong {
     if needs > capacity { return Overlong { run, needs: Int(needs) } }
   }
 
-  panic("if each run fits on some cassette, so does a whole split")
+  panic("callers prove that some run is too long")
 }
 
 // Returns the length of the shortest cassette that could carry `run`. Its neighbours only add to
