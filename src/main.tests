@@ -953,3 +953,71 @@ test "a blamed question needs the shortest cassette that could carry it" with sc
       == refusal("bad:9: this question needs a cassette of 0:25.000, but one holds 0:20.000")
   })
 }
+
+const short_question = "switch 0\nask 4 Question 1?\npause 5\nreply ABCD 2 Answer 1.\n"
+
+test "a passage that was heard without a break gets one line" with scenarios {
+  with_tool(() => {
+    write_file("short", short_question)
+    amani = "pupil Amani\npress B at 1\npress A at 1\n"
+    baraka = "pupil Baraka\nmotor 50%\npress C at 2\npress A at 2.001\npress D at 6\n"
+    write_file("class", "{amani}{baraka}")
+    expected = """
+      Amani, with the motor at 100%
+        0:00.000  [A] ask   Question 1?
+        0:01.000      presses B
+        0:01.000      presses A
+        0:04.000      lamp 1 lights
+        0:09.250      lamp goes out
+        0:09.250  [A] reply Answer 1.
+        0:11.250      motor stops
+
+      Baraka, with the motor at 50%
+        0:00.000  [A] ask   Question 1? (without the last 1 s)
+        0:02.000      presses C
+        0:02.001      presses A
+        0:06.000      presses D
+        0:06.000  [D] ask   Question 1? (without the first 3 s)
+        0:08.000      lamp 1 lights
+        0:18.500      lamp goes out
+        0:18.500  [D] reply Answer 1.
+        0:22.500      motor stops
+
+      """
+    expect run_command("play short class") == CommandResult { stdout: expected }
+  })
+}
+
+test "a slow motor can switch away and back without missing any tape" with scenarios {
+  with_tool(() => {
+    write_file("short", short_question.replace("switch 0", "switch 0.05"))
+    write_file("class", "pupil P\nmotor 1%\npress B at 1\npress A at 1.049")
+    expect run_command("play short class").stdout.lines()[1..5] == [
+      "  0:00.000  [A] ask   Question 1?",
+      "  0:01.000      presses B",
+      "  0:01.049      presses A",
+      "  6:40.000      lamp 1 lights",
+    ]
+  })
+}
+
+test "one millisecond on another track splits a passage" with scenarios {
+  with_tool(() => {
+    write_file("short", short_question)
+    write_file("class", "pupil Wanjiru\npress B at 1\npress A at 1.001")
+    expected = """
+      Wanjiru, with the motor at 100%
+        0:00.000  [A] ask   Question 1? (without the last 3 s)
+        0:01.000      presses B
+        0:01.000  [B] ask   Question 1? (without the first 1 s and the last 2.999 s)
+        0:01.001      presses A
+        0:01.001  [A] ask   Question 1? (without the first 1.001 s)
+        0:04.000      lamp 1 lights
+        0:09.250      lamp goes out
+        0:09.250  [A] reply Answer 1.
+        0:11.250      motor stops
+
+      """
+    expect run_command("play short class") == CommandResult { stdout: expected }
+  })
+}
