@@ -35,6 +35,7 @@ pub fn play(tape: Tape, motor: Motor, presses: Presses) -> List<Heard> {
   }
 
   claim is_in_order(result)
+  claim is_never_split(result)
 
   var heard = List<Heard>()
   all = stretches(tape, motor, presses)
@@ -119,6 +120,17 @@ pub spec fn down_after(presses: [Press], count: Int) -> Track {
 
 pub spec fn is_in_order(heard: [Heard]) -> Bool {
   every at in 1..heard.size { heard[at - 1].to <= heard[at].from }
+}
+
+// Some tape was missed between any two parts of one passage on one track.
+pub spec fn is_never_split(heard: [Heard]) -> Bool {
+  every later in 0..heard.size {
+    every at in 0..later {
+      if heard[at].step == heard[later].step and heard[at].track == heard[later].track {
+        heard[at].to < heard[later].from
+      }
+    }
+  }
 }
 
 fn is_spoken(tape: Tape, at: Int, track: Track) -> Bool {

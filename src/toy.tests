@@ -94,17 +94,16 @@ fn check_against_ticks(sketch: Sketch, speed: Speed, gaps: [(Int, Track)]) {
 
   tape = lay_out(sketch.script())
   sounds = tick_by_tick(tape, speed, presses)
-  var matched = 0
-  for part in play(tape, Motor { speed }, presses) {
-    expect sounds.get(matched)?.time == part.time
-    for position in part.from..part.to {
-      sound = sounds.get(matched) else panic("the model is silent at {position}")
-      expect (sound.position, sound.track, sound.step) == (position, part.track, part.step)
-      matched += 1
-    }
+
+  // Sounds of one passage and track make one part for as long as no position is skipped.
+  numbered = List.filled_by(sounds.size, at => (sounds[at], sounds[at].position - at))
+  var expected = List<Heard>()
+  for run in numbered.chunks_by(((sound, skipped)) => (sound.step, sound.track, skipped)) {
+    Sound { position: from, track, step, time } = run[0].0
+    expected.push(Heard { step, track, from, to: from + run.size, time })
   }
 
-  expect matched == sounds.size
+  expect play(tape, Motor { speed }, presses) == expected
 }
 
 type Gap = Int where 0 <= it <= 25
@@ -125,4 +124,19 @@ test "agrees with it on the slowest and fastest motors too" (
   gaps: List<(u8, Track)>,
 ) {
   check_against_ticks(sketch, speed, gaps.map(((gap, track)) => (Int(gap) * 10 / speed, track)))
+}
+
+type Instant = Int where 0 <= it <= 2
+
+// Such presses often fall on one position, where changing track misses no tape.
+test "agrees with it when presses come at almost the same time" (
+  sketch: Sketch,
+  speed: NearNormal,
+  switch_time: Instant,
+  detours: List<(Gap, Track, Instant, Track)>,
+) {
+  var gaps = List<(Int, Track)>()
+  for (gap, away, wait, back) in detours { gaps.extend([(Int(gap), away), (Int(wait), back)]) }
+  quick = Sketch { ..sketch, switch_time: samples.Brief.of(switch_time) }
+  check_against_ticks(quick, speed, gaps)
 }

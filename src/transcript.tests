@@ -85,6 +85,20 @@ test "each sound is from the button that is down, once it has switched" (
   }
 }
 
+fn sounds_in(lines: [(Int, Text)]) -> List<Text> {
+  lines.map(((_, event)) => event).filter(event => event.starts_with("["))
+}
+
+test "leaving a track and coming back at once changes no passage's line" (
+  sketch: Sketch,
+  speed: Speed,
+  detours: List<(Track, u8)>,
+) {
+  instant = Sketch { ..sketch, switch_time: none }
+  presses = detours.flat_map(((track, ms)) => [(track, ms), (Track.a, ms)])
+  expect sounds_in(hammered(instant, speed, presses)) == sounds_in(hammered(instant, speed, []))
+}
+
 test "the lamp, the passages and the motor keep the time of a plainly recorded tape" (
   sketch: Sketch,
   speed: Speed,
