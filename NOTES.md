@@ -19,6 +19,7 @@ None.
 11. No setting that I wrote is silently replaced by another.
 12. A question that's blamed fits on no cassette, and the length that it's said to need is the least
     that would hold it.
+13. A transcript never splits a passage that was heard without a break on one track.
 
 The studio records from the cue sheet, so the sheet has to keep these rules too, and to number the
 lamps as a pupil's script does.

@@ -46,6 +46,7 @@ pub fn play(tape: Tape, motor: Motor, presses: Presses) -> List<Heard> {
     }
 
     invariant every later in done..all.size { ends_by(heard, all[later].from) }
+    invariant are_apart(heard)
 
     listen(tape, motor, stretch, edit heard)
   }
@@ -90,8 +91,7 @@ pub spec fn is_chosen(tape: Tape, motor: Motor, presses: [Press], part: Heard) -
   is_selected(tape, motor, presses, part.track, part.from, part.to)
 }
 
-// Between these positions no other button is down, and the speaker isn't mute for a change of
-// track.
+// At no position between these is another button down, or the speaker mute for a change of track.
 pub spec fn is_selected(
   tape: Tape,
   motor: Motor,
@@ -101,16 +101,20 @@ pub spec fn is_selected(
   to: Int,
 ) -> Bool {
   is_only_button_down = every count in 0..=presses.size {
-    is_over = count < presses.size and motor.position_at(presses[count].time) <= from
-    is_to_come = count > 0 and motor.position_at(presses[count - 1].time) >= to
-    down_after(presses, count) == track or is_over or is_to_come
+    goes_down = if count > 0 { motor.position_at(presses[count - 1].time) } else { from }
+    comes_up = if count < presses.size { motor.position_at(presses[count].time) } else { to }
+    down_after(presses, count) == track or share_no_tape(goes_down, comes_up, from, to)
   }
 
   is_only_button_down and every at, press in presses {
     if press.track != down_after(presses, at) {
-      switched_at(tape, motor, press) <= from or motor.position_at(press.time) >= to
+      share_no_tape(motor.position_at(press.time), switched_at(tape, motor, press), from, to)
     }
   }
+}
+
+pub spec fn share_no_tape(from: Int, to: Int, other_from: Int, other_to: Int) -> Bool {
+  min(to, other_to) <= max(from, other_from)
 }
 
 // Returns the button that is down after the first `count` presses.
@@ -188,10 +192,10 @@ fn stretches(tape: Tape, motor: Motor, presses: Presses) -> List<Stretch> {
 }
 
 fn listen(tape: Tape, motor: Motor, stretch: Stretch, edit heard: List<Heard>) {
-  claim has_all_within(tape, stretch, heard)
-  claim every earlier in old heard { heard.has(earlier) }
-  claim every part in heard { (old heard).has(part) or is_from(tape, stretch, part) }
-  claim if is_in_order(old heard) and ends_by(old heard, stretch.from) { is_in_order(heard) }
+  proved require are_on_tape(tape, heard) and are_apart(heard) and ends_by(heard, stretch.from)
+  claim are_on_tape(tape, heard) and are_apart(heard)
+  claim has_all_within(tape, stretch, heard) and keeps_all_whole(tape, old heard, heard)
+  claim every part in heard { (old heard).has(part) or ends_in(stretch, old heard, part) }
 
   track = stretch.track
 
@@ -202,17 +206,30 @@ fn listen(tape: Tape, motor: Motor, stretch: Stretch, edit heard: List<Heard>) {
       if is_within(tape, done, stretch) { has_whole(tape, heard, done, track) }
     }
 
-    invariant every part in heard { (old heard).has(part) or is_from(tape, stretch, part) }
-    invariant if is_in_order(old heard) and ends_by(old heard, stretch.from) {
-      is_in_order(heard)
-        and (at >= tape.starts.size or ends_by(heard, max(tape.start(at, track), stretch.from)))
-    }
+    invariant are_on_tape(tape, heard) and are_apart(heard)
+    invariant keeps_all_whole(tape, old heard, heard)
+    invariant every part in heard { (old heard).has(part) or ends_in(stretch, old heard, part) }
+    invariant at >= tape.starts.size or ends_by(heard, max(tape.start(at, track), stretch.from))
 
     if tape.start(at, track) >= stretch.to { break }
     if not is_spoken(tape, at, track) { continue }
     from = max(tape.start(at, track), stretch.from)
     to = min(tape.end(at, track), stretch.to)
     if from >= to { continue }
-    heard.push(Heard { step: at, track, from, to, time: max(motor.time_at(from), stretch.since) })
+    time = max(motor.time_at(from), stretch.since)
+    add_part(edit heard, Heard { step: at, track, from, to, time })
   }
+}
+
+// A pupil can leave a track and be back before the tape has moved, and then the last part goes on.
+fn add_part(edit heard: List<Heard>, part: Heard) {
+  if edit heard.last() is some(last) and last.runs_into(part) {
+    last.to = part.to
+  } else {
+    heard.push(part)
+  }
+}
+
+fn Heard.runs_into(self, next: Heard) -> Bool {
+  @step == next.step and @track == next.track and @to == next.from
 }

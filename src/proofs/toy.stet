@@ -27,11 +27,31 @@ spec fn is_within(tape: Tape, at: Int, stretch: Stretch) -> Bool {
     and tape.end(at, stretch.track) <= stretch.to
 }
 
-spec fn is_from(tape: Tape, stretch: Stretch, part: Heard) -> Bool {
-  is_on_tape(tape, part)
-    and part.track == stretch.track
-    and stretch.from <= part.from
+spec fn keeps_all_whole(tape: Tape, before: [Heard], after: [Heard]) -> Bool {
+  every at in 0..tape.starts.size {
+    every track: Track {
+      if has_whole(tape, before, at, track) { has_whole(tape, after, at, track) }
+    }
+  }
+}
+
+// The part is all from this stretch, or is one from `before` that the stretch has carried on.
+spec fn ends_in(stretch: Stretch, before: [Heard], part: Heard) -> Bool {
+  part.track == stretch.track
     and part.to <= stretch.to
+    and (stretch.from <= part.from or any start in before {
+      start.track == part.track and start.from == part.from and start.to >= stretch.from
+    })
+}
+
+spec fn are_on_tape(tape: Tape, heard: [Heard]) -> Bool {
+  every part in heard { is_on_tape(tape, part) }
+}
+
+spec fn are_apart(heard: [Heard]) -> Bool {
+  is_never_split(heard) and every later in 0..heard.size {
+    every at in 0..later { heard[at].to <= heard[later].from }
+  }
 }
 
 spec fn ends_by(heard: [Heard], position: Int) -> Bool {
