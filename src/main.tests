@@ -1021,3 +1021,14 @@ test "one millisecond on another track splits a passage" with scenarios {
     expect run_command("play short class") == CommandResult { stdout: expected }
   })
 }
+
+test "half a centimetre of tape is rounded up" with scenarios {
+  with_tool(() => {
+    (story, last_line) = each(
+      ("28.695", "The tape plays for 0:40.000, and is 1.91 m long."),
+      ("29:48.695", "The tape plays for 30:00.000, and is 85.73 m long."),
+    )
+    write_file("long", "say {story} A long story.\n{two_and_two}")
+    expect run_command("cues long").stdout.lines().last() == last_line
+  })
+}
