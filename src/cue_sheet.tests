@@ -96,3 +96,22 @@ test "the sheet lists what is on a tape that was recorded plainly" (sketch: Sket
   (listing, _) = write(record(quiz_file.parse(sketch.file()))).cut_text(", and is ")
   expect listing == "{expected}The tape plays for {clock(tracks[0].size)}"
 }
+
+// Every 40 seconds are 190.5 cm, so each odd number of them is an exact half.
+type Forties = Int where 1 <= it < 25_000_000
+
+test "a tape's length is the nearest centimetre, and a half goes up" (
+  forties: Forties,
+  further: u16,
+) {
+  for extra in [-1, 0, 1, Int(further) % 40_000] {
+    length = forties * 40_000 + extra
+    quiz = "switch 0\nfastest 100%\nask {clock(length - 2000)} Why?\npause 1\nreply ABCD 1 No."
+    (_, some(ending)) =
+      write(record(quiz_file.parse(quiz))).cut_text(", and is ") else panic("no length")
+
+    // A millisecond of tape is 47,625 nanometres, and a centimetre is ten million.
+    centimetres = ending.trim_suffix(" m long.\n").replace(".", "").to_int() else panic("{ending}")
+    expect -5_000_000 < centimetres * 10_000_000 - length * 47_625 <= 5_000_000
+  }
+}
