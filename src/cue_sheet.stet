@@ -5,7 +5,9 @@ import ./mechanism { Track }
 import ./millis { clock, seconds }
 
 // A compact cassette plays 1 7/8 inches of tape a second.
-const metres_per_second = 0.047625
+const nanometres_per_millisecond = 47_625
+
+type Metres = Decimal(2)
 
 pub fn write(cassettes: [Cassette]) -> Text {
   var sheet = ""
@@ -32,8 +34,9 @@ fn add_cassette(edit sheet: Text, cassette: Cassette) {
     sheet.add("\n")
   }
 
-  metres = F64(tape.length) / 1000.0 * metres_per_second
-  sheet.add("The tape plays for {clock(tape.length)}, and is {metres.to_fixed(2)} m long.\n")
+  metres = Metres.from_ratio(tape.length * nanometres_per_millisecond, 1_000_000_000, :half_up)
+    else panic("31 years of tape is under 50 million metres")
+  sheet.add("The tape plays for {clock(tape.length)}, and is {metres} m long.\n")
 }
 
 fn describe(cassette: Cassette, cue: Cue) -> Text {
