@@ -1032,3 +1032,23 @@ test "half a centimetre of tape is rounded up" with scenarios {
     expect run_command("cues long").stdout.lines().last() == last_line
   })
 }
+
+test "the help lists the commands, or describes one" with scenarios {
+  with_tool(() => {
+    overview = """
+      usage: quiztape COMMAND
+      Lays out a quiz on a four-track tape, and plays it to scripted pupils.
+        cues QUIZ         list what to record on each track
+        map QUIZ          draw the tracks side by side
+        play QUIZ PUPILS  print what each pupil hears
+        -h, --help
+
+      """
+    expect run_command(each("--help", "-h", "help")) == CommandResult { stdout: overview }
+
+    of_play = "usage: quiztape play QUIZ PUPILS\nprint what each pupil hears\n  -h, --help\n"
+    for command in ["play --help", "play quiz -h", "help play"] {
+      expect run_command(command) == CommandResult { stdout: of_play }
+    }
+  })
+}
