@@ -1,5 +1,5 @@
 #!/bin/sh
-# Checks that $PROGRAM says so, and exits with 2, if it can't write its output.
+# Checks that $PROGRAM says so, and exits with 2, if it can't write its output, whatever that is.
 set -eu
 
 if [ ! -c /dev/full ]; then
@@ -16,4 +16,17 @@ check() {
   fi
 }
 
-check --help
+printf 'ask 3 Two and two?\npause 4\nreply ABCD 1 Four.\n' > quiz
+echo 'pupil Amina' > pupils
+check cues quiz
+check map quiz
+check play quiz pupils
+
+# The commands come from the help itself, so that a new one is tried too.
+commands=$("$PROGRAM" --help | sed -n 's/^  \([a-z][a-z]*\) .*/\1/p')
+test -n "$commands"
+for command in '' $commands; do
+  check $command --help
+  check $command -h
+  check help $command
+done
