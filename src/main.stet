@@ -73,10 +73,21 @@ fn run(command: Command, print: fn([u8]) fails io.Error) {
   }
 }
 
+// The help is printed here, and not by `cli`, so that a failed write is reported like any other.
+fn obey_command_line(print: fn([u8]) fails io.Error) {
+  command = cli.read<Command>("quiztape", prints_help: false) catch e {
+    if e.reason is not :help { fail e }
+    for line in e.help { print("{line.unquoted()}\n") }
+    return
+  }
+
+  run(command, print)
+}
+
 fn main() -> u8 {
-  command = cli.read<Command>("quiztape") catch e { return cli.report(e) }
-  io.with_stdout(print => run(command, print)) catch failure {
+  io.with_stdout(print => obey_command_line(print)) catch failure {
     return match failure {
+      cli.Error(e) => cli.report(e)
       Refused(refused) => io.report(1, "quiztape: {system.unquoted_line(refused.message())}")
       io.Error(e) => io.report(2, "quiztape: {e}")
     }
