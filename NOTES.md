@@ -34,7 +34,6 @@ lamps as a pupil's script does.
 - Presses at the same time happen in the order that they were written in.
 - A press outside a pause still changes the track, and may skip or repeat a shared passage. A press
   after the motor has stopped is listed, and does nothing.
-- A `say` between two questions stays on the cassette of the earlier one.
 - A doubled `keep` is refused at the first one.
 - A leader that fills the cassette by itself is blamed on the first question.
 - The length that a question is said to need holds that question. A later one may need more.
@@ -46,14 +45,13 @@ lamps as a pupil's script does.
 - In `play`, a leader passes in silence at the pupil's speed, and gets no line. A press during it
   changes the track as usual.
 - A transcript has a line for each unbroken part of a passage that was heard, which says how much
-  of the passage that part lacks, in seconds of tape. A passage that was missed altogether has none.
+  of the passage that part lacks, in seconds of tape.
 - A transcript lists a sound at the first millisecond at which the tape has reached it and the
   track has switched.
 - Padding goes at the end of a track's passages, just before the next question or pause.
 - A leader is each track's first row on the cue sheet, and isn't padding. The map leaves it out, and
   a leader alone makes no `Introduction`.
-- The map draws each question in 72 columns, so a pause or a passage that is shorter than a column
-  may not appear. The cue sheet has them all.
+- The map draws each question in 72 columns, so whatever is shorter than a column may not appear.
 - Times are whole milliseconds. A fourth decimal, or a length of zero, is refused.
 - A time or a tape of more than a billion seconds (31 years) is refused, and so is a speed that
   isn't a whole percentage from 1 to 1000. These limits only keep the arithmetic in range.
