@@ -38,3 +38,12 @@ check 20 3 100000 'question 100000'
 
 # These leaders leave room for 19 questions, and not 20.
 check 5:00 3 5264 'questions 99998 to 100000' 16
+
+# Only the very last question is too long, so all the others have to be cleared of blame first.
+printf 'fastest 100%%\ncassette 20\nopening 2 Karibu!\nclosing 3 Swap me.\n' > quiz
+cat questions >> quiz
+printf 'ask 30 Why?\npause 4\nreply ABCD 1 No.\n' >> quiz
+code=0
+"$PROGRAM" cues quiz > out 2> err || code=$?
+test "$code" = 1
+grep -qF 'quiz:600005: this question needs a cassette of 0:37.100,' err
