@@ -176,6 +176,7 @@ fn Runs.fill(self, limit: Millis) -> List<Int>? {
         if @fits(rival, limit) { @gets_past(rival, limit, cuts.size - 1, from) }
       }
 
+      // This run fits neither alone, nor on the first cassette, nor on the last.
       prove not @has_room_for(from, limit)
       return none
     }
@@ -205,8 +206,6 @@ fn Runs.first_overlong(self, capacity: Millis) -> Overlong {
   claim @is_first_overlong(result, capacity)
 
   for run in 0..@count() {
-    invariant every earlier in 0..run { @has_room_for(earlier, capacity) }
-
     needs = @shortest_with(run)
     if needs > capacity { return Overlong { run, needs: Int(needs) } }
   }

@@ -45,6 +45,7 @@ pub fn play(tape: Tape, motor: Motor, presses: Presses) -> List<Heard> {
       is_on_tape(tape, part) and is_chosen(tape, motor, presses, part)
     }
 
+    // `listen` needs these two, so that only the last part can run into the next stretch.
     invariant every later in done..all.size { ends_by(heard, all[later].from) }
     invariant are_apart(heard)
 
