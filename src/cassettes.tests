@@ -2,7 +2,7 @@ import ./millis { max_millis }
 import ./plain_split
 import ./plain_tape
 import ./quiz_file
-import ./samples { Course }
+import ./samples { Course, perfect, question, questions }
 
 // Returns the cassette that has these steps of the quiz, as a quiz of its own.
 fn plain_script(quiz: Quiz, from: Int, to: Int) -> Script {
@@ -50,11 +50,8 @@ test "without a cassette's length, the other lines change nothing" (course: Cour
   expect record(quiz) == [Cassette { tape: lay_out(quiz.script) }]
 }
 
-const perfect = "switch 0\nfastest 100%\n"
-const ten_seconds = "ask 6 Why?\npause 2\nreply ABCD 2 No.\n"
-
 test "each heading counts the cassettes and names the questions" {
-  cassettes = record(quiz_file.parse("{perfect}cassette 20\n{ten_seconds.repeat(5)}"))
+  cassettes = record(quiz_file.parse("{perfect}cassette 20\n{questions(1, 5)}"))
   expect cassettes.filter_map(cassette => cassette.heading) == [
     "Cassette 1 of 3, questions 1 to 2",
     "Cassette 2 of 3, questions 3 to 4",
@@ -64,12 +61,12 @@ test "each heading counts the cassettes and names the questions" {
 
 test "the introduction is never cut off from the first question" {
   expect record(
-    quiz_file.parse("{perfect}cassette 14\nsay 5 Karibu!\n{ten_seconds}")
+    quiz_file.parse("{perfect}cassette 14\nsay 5 Karibu!\n{question(1)}")
   ) fails DoesNotFit { line: 5, questions: 1, needs: 15_000, capacity: 14_000 }
 }
 
 test "each cassette's leader counts toward its length" {
-  quiz = "{perfect}cassette 23\n{ten_seconds.repeat(4)}"
+  quiz = "{perfect}cassette 23\n{questions(1, 4)}"
   expect record(quiz_file.parse("leader 3\n{quiz}")).map(cassette => cassette.tape.length)
     == [23_000; 2]
   expect record(quiz_file.parse("leader 3.001\n{quiz}")).map(cassette => cassette.tape.length)
@@ -78,7 +75,7 @@ test "each cassette's leader counts toward its length" {
 
 test "a leader that leaves no room is blamed on the first question" {
   seconds = each(14, 23, 24, 1_000_000_000)
-  quiz = quiz_file.parse("{perfect}cassette 23\nleader {seconds}\n{ten_seconds.repeat(2)}")
+  quiz = quiz_file.parse("{perfect}cassette 23\nleader {seconds}\n{questions(1, 2)}")
   _ = record(quiz) catch DoesNotFit(e) {
     expect e == DoesNotFit { line: 5, questions: 1, needs: (seconds + 10) * 1000, capacity: 23_000 }
     return
@@ -88,7 +85,7 @@ test "a leader that leaves no room is blamed on the first question" {
 }
 
 test "each cassette may be as long as the longest tape" {
-  question = "ask 999999998 Why?\npause 1\nreply ABCD 1 No.\n"
-  cassettes = record(quiz_file.parse("{perfect}cassette 1000000000\n{question.repeat(3)}"))
+  longest = question(1, ask: 999_999_998, pause: 1, reply: 1)
+  cassettes = record(quiz_file.parse("{perfect}cassette 1000000000\n{longest.repeat(3)}"))
   expect cassettes.map(cassette => cassette.tape.length) == [max_millis; 3]
 }

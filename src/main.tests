@@ -1,7 +1,9 @@
 // These tests run the real main on a simulated machine, and so do those in commands/. This file has
 // what they share, and the tests that aren't about one command or a refusal.
 import server/scenarios { CommandResult, run_command, start_command, write_file }
+import ./samples { question, questions }
 
+// Runs `scene` on a machine that has `quiz` in a file of that name.
 pub fn with_tool(scene: fn()) {
   scenarios.run(main, autostart: false, files: [("quiz", quiz)], scene)
 }
@@ -15,15 +17,22 @@ pub const quiz = """
   say 1 Bye.
   """
 
+pub const announcements = "opening 2 Welcome back.\nclosing 2 Next cassette.\n"
+
+pub const two_and_two = """
+  ask 5 What is two and two? A, 3. B, 4.
+  pause 4
+  reply B 1 Yes!
+  reply ACD 2 It is four.
+  """
+
+// Each of these lessons takes two cassettes.
 pub const lesson = """
   cassette 0:30
   opening 2 Karibu tena!
   closing 3 Put in the next cassette.
   say 4 Karibu!
-  ask 5 What is two and two? A, 3. B, 4.
-  pause 4
-  reply B 1 Yes!
-  reply ACD 2 It is four.
+  {two_and_two}
   ask 4 What is half of ten? A, 5. B, 2.
   pause 2
   reply A 1 Yes!
@@ -35,47 +44,18 @@ pub const lesson = """
   say 1 Kwaheri!
   """
 
-pub const perfect = "switch 0\nfastest 100%\n"
-pub const announcements = "opening 2 Welcome back.\nclosing 2 Next cassette.\n"
-
-// A question that takes ten seconds on a perfect toy, unless it takes longer or less time to ask.
-pub fn question(number: Int, length: Int = 6) -> Text {
-  "ask {length} Question {number}?\npause 2\nreply ABCD 2 Answer {number}.\n"
-}
-
-pub fn questions(first: Int, last: Int) -> Text {
-  List.filled_by(last - first + 1, at => question(first + at)).join("")
-}
-
-pub const two_and_two = """
-  ask 5 What is two and two? A, 3. B, 4.
-  pause 4
-  reply B 1 Yes!
-  reply ACD 2 It is four.
-  """
-
 pub const lesson_with_leaders = """
   cassette 32
   leader 4
   opening 2 Karibu tena!
   closing 3 Put in the next cassette.
   say 6 Karibu!
-  ask 5 What is two and two? A, 3. B, 4.
-  pause 4
-  reply B 1 Yes!
-  reply ACD 2 It is four.
+  {two_and_two}
   ask 14 Here is a long story. Who sold the goat? A, Amani. B, Baraka.
   pause 2
   reply A 1 Yes!
   reply BCD 3 It was Amani.
   """
-
-// Each question takes two seconds more than it takes to ask, on a perfect toy.
-pub fn quick_questions(lengths: [Int]) -> Text {
-  lengths.map(length => "ask {length} Why?\npause 1\nreply ABCD 1 No.\n").join("")
-}
-
-pub const short_question = "switch 0\nask 4 Question 1?\npause 5\nreply ABCD 2 Answer 1.\n"
 
 test "the help lists the commands, or describes one" with scenarios {
   with_tool(() => {

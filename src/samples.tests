@@ -1,4 +1,4 @@
-// Short ways to write scripts in tests.
+// Short ways to write scripts and quiz files in tests.
 import ./mechanism { Tolerance, TopSpeed, Track }
 import ./millis { Millis }
 import ./quiz { Quiz }
@@ -17,6 +17,18 @@ pub fn reply(letters: Str, length: Millis) -> Step {
 }
 
 pub fn hint(letters: Str, length: Millis) -> Step { Step { kind: :hint(buttons(letters)), length } }
+
+// The settings for a toy that needs no guard gap and no stretched pause.
+pub const perfect = "switch 0\nfastest 100%\n"
+
+// Three lines of a quiz file. The lengths are in seconds, and by default add up to ten.
+pub fn question(number: Int, ask: Int = 6, pause: Int = 2, reply: Int = 2) -> Text {
+  "ask {ask} Question {number}?\npause {pause}\nreply ABCD {reply} Answer {number}.\n"
+}
+
+pub fn questions(first: Int, last: Int) -> Text {
+  List.filled_by(last - first + 1, at => question(first + at)).join("")
+}
 
 // Lengths are a few milliseconds, so that a model can visit every position, and ties are common.
 pub type Brief = Int where 1 <= it <= 12

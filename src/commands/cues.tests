@@ -1,8 +1,7 @@
 // What `cues` prints: first for one tape, and then for cassettes.
 import server/scenarios { CommandResult, run_command, write_file }
-import /src/main {
-  announcements, lesson, lesson_with_leaders, perfect, questions, two_and_two, with_tool,
-}
+import /src/main { announcements, lesson, lesson_with_leaders, two_and_two, with_tool }
+import /src/samples { perfect, questions }
 
 test "cues lists each track" with scenarios {
   with_tool(() => {

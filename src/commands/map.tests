@@ -1,6 +1,7 @@
 // What `map` prints: first for one tape, and then for cassettes.
 import server/scenarios { CommandResult, run_command, write_file }
-import /src/main { announcements, lesson_with_leaders, perfect, questions, two_and_two, with_tool }
+import /src/main { announcements, lesson_with_leaders, two_and_two, with_tool }
+import /src/samples { perfect, questions }
 
 test "map draws the tracks side by side" with scenarios {
   with_tool(() => {

@@ -1,6 +1,7 @@
 // What `play` prints for one tape. play_cassettes.tests has the quizzes that take several.
 import server/scenarios { CommandResult, run_command, write_file }
-import /src/main { short_question, two_and_two, with_tool }
+import /src/main { two_and_two, with_tool }
+import /src/samples { question }
 
 test "play prints what each pupil hears" with scenarios {
   with_tool(() => {
@@ -134,7 +135,7 @@ test "a press during a question lists it once for each track" with scenarios {
 
 test "a passage that was heard without a break gets one line" with scenarios {
   with_tool(() => {
-    write_file("short", short_question)
+    write_file("short", "switch 0\n{question(1, ask: 4, pause: 5)}")
     amani = "pupil Amani\npress B at 1\npress A at 1\n"
     baraka = "pupil Baraka\nmotor 50%\npress C at 2\npress A at 2.001\npress D at 6\n"
     write_file("class", "{amani}{baraka}")
@@ -166,7 +167,7 @@ test "a passage that was heard without a break gets one line" with scenarios {
 
 test "a slow motor can switch away and back without missing any tape" with scenarios {
   with_tool(() => {
-    write_file("short", short_question.replace("switch 0", "switch 0.05"))
+    write_file("short", "switch 0.05\n{question(1, ask: 4, pause: 5)}")
     write_file("class", "pupil P\nmotor 1%\npress B at 1\npress A at 1.049")
     expect run_command("play short class").stdout.lines()[1..5] == [
       "  0:00.000  [A] ask   Question 1?",
@@ -179,7 +180,7 @@ test "a slow motor can switch away and back without missing any tape" with scena
 
 test "one millisecond on another track splits a passage" with scenarios {
   with_tool(() => {
-    write_file("short", short_question)
+    write_file("short", "switch 0\n{question(1, ask: 4, pause: 5)}")
     write_file("class", "pupil Wanjiru\npress B at 1\npress A at 1.001")
     expected = """
       Wanjiru, with the motor at 100%

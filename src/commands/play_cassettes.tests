@@ -1,6 +1,7 @@
 // What `play` prints for a quiz that's cut into cassettes.
 import server/scenarios { CommandResult, run_command, write_file }
-import /src/main { lesson, lesson_with_leaders, perfect, question, questions, with_tool }
+import /src/main { lesson, lesson_with_leaders, with_tool }
+import /src/samples { perfect, question, questions }
 
 test "play runs the cassettes on one clock, and the button stays down" with scenarios {
   with_tool(() => {
@@ -132,7 +133,7 @@ test "keep moves a cut, and earlier cassettes take as much as they can" with sce
 test "a question with no room for a closing can go on the last cassette" with scenarios {
   with_tool(() => {
     top = "{perfect}cassette 18\nopening 1 Welcome back.\nclosing 8 Next cassette.\n"
-    write_file("long", "{top}{question(1)}{question(2, 8)}{question(3, 1)}")
+    write_file("long", "{top}{question(1)}{question(2, ask: 8)}{question(3, ask: 1)}")
     write_file("class", "pupil Amina")
     expected = """
       Amina, with the motor at 100%

@@ -1,7 +1,8 @@
 // The files that are refused: first for a mistake, then for not fitting their cassettes, and then
 // for passing 31 years.
 import server/scenarios { CommandResult, run_command, write_file }
-import /src/main { perfect, question, questions, quick_questions, quiz, two_and_two, with_tool }
+import /src/main { quiz, two_and_two, with_tool }
+import /src/samples { perfect, question, questions }
 
 fn refusal(message: Str) -> CommandResult {
   CommandResult { exit_code: 1, stderr: "quiztape: {message}\n" }
@@ -55,11 +56,15 @@ test "every command refuses a second setting, even one that says the same" with 
   })
 }
 
-test "a leader below the top is refused" with scenarios {
+test "a second setting below the top is refused as a repeat" with scenarios {
   with_tool(() => {
     write_file("bad", "leader 5\nsay 4 Karibu!\nleader 6\n{two_and_two}")
     expect run_command("cues bad") == refusal(`bad:3: "leader" is already set on line 1`)
+  })
+}
 
+test "a leader below the top is refused" with scenarios {
+  with_tool(() => {
     write_file("bad", "switch 5\nsay 4 Karibu!\nleader 6\n{two_and_two}")
     expect run_command("cues bad")
       == refusal(`bad:3: "leader" applies to the whole tape, so it has to be at the top`)
@@ -92,7 +97,10 @@ test "every command refuses a quiz that no split fits, or a stray keep" with sce
 test "a question that fits beside its neighbour isn't blamed" with scenarios {
   with_tool(() => {
     write_file("class", "pupil P")
-    write_file("bad", "cassette 20\nopening 8 Welcome back.\n{quick_questions([1, 11, 30])}")
+    first = question(1, ask: 1, pause: 1, reply: 1)
+    second = question(2, ask: 11, pause: 1, reply: 1)
+    third = question(3, ask: 30, pause: 1, reply: 1)
+    write_file("bad", "cassette 20\nopening 8 Welcome back.\n{first}{second}{third}")
     expect run_command(each("cues bad", "map bad", "play bad class"))
       == refusal("bad:9: this question needs a cassette of 0:40.155, but one holds 0:20.000")
   })
@@ -101,7 +109,10 @@ test "a question that fits beside its neighbour isn't blamed" with scenarios {
 test "a blamed question needs the shortest cassette that could carry it" with scenarios {
   with_tool(() => {
     top = "{perfect}leader 2\ncassette 20\nclosing 8 Next cassette.\n"
-    write_file("bad", "{top}{quick_questions([3, 18, 1])}")
+    first = question(1, ask: 3, pause: 1, reply: 1)
+    second = question(2, ask: 18, pause: 1, reply: 1)
+    third = question(3, ask: 1, pause: 1, reply: 1)
+    write_file("bad", "{top}{first}{second}{third}")
     expect run_command("map bad")
       == refusal("bad:9: this question needs a cassette of 0:25.000, but one holds 0:20.000")
   })
@@ -110,11 +121,11 @@ test "a blamed question needs the shortest cassette that could carry it" with sc
 test "only play refuses cassettes that add up to more than 31 years" with scenarios {
   with_tool(() => {
     write_file("class", "pupil P")
-    top = "{perfect}cassette 500000001\n{question(1, 499_999_996)}"
-    write_file("long", "{top}{question(2, 499_999_996)}")
+    top = "{perfect}cassette 500000001\n{question(1, ask: 499_999_996)}"
+    write_file("long", "{top}{question(2, ask: 499_999_996)}")
     expect run_command("play long class").stdout.ends_with("16666666:40.000      motor stops\n")
 
-    write_file("long", "{top}{question(2, 499_999_997)}")
+    write_file("long", "{top}{question(2, ask: 499_999_997)}")
     expect run_command("play long class")
       == refusal("long: the cassettes would play for more than 31 years")
     expect run_command(each("cues long", "map long")).stdout.contains("Cassette 2 of 2, question 2")
@@ -128,7 +139,7 @@ test "every leader counts toward the 31 years" with scenarios {
     write_file("long", "{top}{question(2)}")
     expect run_command("play long class").stdout.ends_with("16666666:40.000      motor stops\n")
 
-    write_file("long", "{top}{question(2, 7)}")
+    write_file("long", "{top}{question(2, ask: 7)}")
     expect run_command("play long class")
       == refusal("long: the cassettes would play for more than 31 years")
 
