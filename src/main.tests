@@ -26,6 +26,18 @@ pub const two_and_two = """
   reply ACD 2 It is four.
   """
 
+pub const two_tries = """
+  ask 6 Which lake is Kisumu on? A, Victoria. B, Turkana.
+  pause 5
+  reply A 5 Hongera! Keep your button down.
+  reply BCD 1 Not that one.
+  say 2 Its market sells tilapia.
+  hint BCD 3 Look west, and wait for the lamp.
+  pause 4
+  reply A 1 Yes!
+  reply BCD 2 It is Victoria.
+  """
+
 // Each of these lessons takes two cassettes.
 pub const lesson = """
   cassette 0:30

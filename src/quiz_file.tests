@@ -164,6 +164,12 @@ test "keep marks just the next question, past comments and blank lines" {
   expect quiz.script.steps.filter(step => step.is_kept).map(step => step.line) == [7]
 }
 
+test "keep marks its question anywhere in a long quiz" (is_kept: [Bool; 40]) {
+  later = is_kept.map(kept => if kept { "\nkeep\n{one_question}" } else { "\n{one_question}" })
+  asks = parse("{one_question}{later.join("")}").script.steps.filter(step => step.kind is :ask)
+  expect asks.map(step => step.is_kept) == [false] + is_kept[..]
+}
+
 test "keep is refused at its line unless a question is next" {
   next = each("say 1 Hi", "pause 1", "reply A 1 No", "hint A 1 No", "keep")
   rest = each("", "{next}\n{one_question}")

@@ -1,6 +1,6 @@
 // What `cues` prints: first for one tape, and then for cassettes.
 import server/scenarios { CommandResult, run_command, write_file }
-import /src/main { announcements, lesson, lesson_with_leaders, two_and_two, with_tool }
+import /src/main { announcements, lesson, lesson_with_leaders, two_and_two, two_tries, with_tool }
 import /src/samples { perfect, questions }
 
 // Returns the four tracks of a sheet, given what follows each one's name. The tests name each text
@@ -25,6 +25,46 @@ test "cues lists each track" with scenarios {
         0:09.100  0:10.600  (padding)
       """
     expect sections[4] == "The tape plays for 0:10.600, and is 0.50 m long.\n"
+  })
+}
+
+test "cues stretches the pause and the guard gap of each try" with scenarios {
+  with_tool(() => {
+    write_file("lake", "switch 0.25\nfastest 110%\n{two_tries}")
+    a = """
+      with 1 s of padding
+        0:00.000  0:06.000  ask   Which lake is Kisumu on? A, Victoria. B, Turkana.
+        0:06.000  0:11.500  (answer pause, lamp 1)
+        0:11.500  0:11.775  (guard gap)
+        0:11.775  0:16.775  reply Hongera! Keep your button down.
+        0:16.775  0:18.775  say   Its market sells tilapia.
+        0:18.775  0:23.175  (answer pause, lamp 2)
+        0:23.175  0:23.450  (guard gap)
+        0:23.450  0:24.450  reply Yes!
+        0:24.450  0:25.450  (padding)
+      """
+
+    bcd = """
+      with 1 s of padding
+        0:00.000  0:06.000  ask   Which lake is Kisumu on? A, Victoria. B, Turkana.
+        0:06.000  0:11.500  (answer pause, lamp 1)
+        0:11.500  0:11.775  (guard gap)
+        0:11.775  0:12.775  reply Not that one.
+        0:12.775  0:14.775  say   Its market sells tilapia.
+        0:14.775  0:17.775  hint  Look west, and wait for the lamp.
+        0:17.775  0:18.775  (padding)
+        0:18.775  0:23.175  (answer pause, lamp 2)
+        0:23.175  0:23.450  (guard gap)
+        0:23.450  0:25.450  reply It is Victoria.
+      """
+
+    expected = """
+      {tracks(a, bcd, bcd, bcd)}
+
+      The tape plays for 0:25.450, and is 1.21 m long.
+
+      """
+    expect run_command("cues lake") == CommandResult { stdout: expected }
   })
 }
 

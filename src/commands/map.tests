@@ -1,7 +1,7 @@
 // What `map` prints: first for one tape, and then for cassettes.
 import server/scenarios { CommandResult, run_command, write_file }
-import /src/main { announcements, lesson_with_leaders, two_and_two, with_tool }
-import /src/samples { perfect, questions }
+import /src/main { announcements, lesson_with_leaders, two_and_two, two_tries, with_tool }
+import /src/samples { perfect, question, questions }
 
 test "map draws the tracks side by side" with scenarios {
   with_tool(() => {
@@ -40,6 +40,30 @@ test "map leaves the leader out, and makes no introduction of it" with scenarios
 
       """
     expect run_command("map blank") == CommandResult { stdout: expected }
+  })
+}
+
+test "map reads CR LF, and has no heading or announcement without a cassette line" with scenarios {
+  with_tool(() => {
+    top = "closing 3 Next cassette.\nleader 2\nopening 2 Welcome back.\n"
+    write_file("lake", "{top}{two_tries}\nkeep\n{question(2)}".replace("\n", "\r\n"))
+    expected = """
+      Question 1, 0:02.000 to 0:26.660
+        A ??????????????????***************rrrrrrrrrrrrrrrssssss************rrr...
+        B ??????????????????***************rrrsssssshhhhhhhhh...************rrrrrr
+        C ??????????????????***************rrrsssssshhhhhhhhh...************rrrrrr
+        D ??????????????????***************rrrsssssshhhhhhhhh...************rrrrrr
+
+      Question 2, 0:26.660 to 0:36.865
+        A ??????????????????????????????????????????***************.rrrrrrrrrrrrrr
+        B ??????????????????????????????????????????***************.rrrrrrrrrrrrrr
+        C ??????????????????????????????????????????***************.rrrrrrrrrrrrrr
+        D ??????????????????????????????????????????***************.rrrrrrrrrrrrrr
+
+      ? question   * answer pause   r reply   h hint   s shared passage   . silence
+
+      """
+    expect run_command("map lake") == CommandResult { stdout: expected }
   })
 }
 

@@ -1,6 +1,6 @@
 // What `play` prints for one tape. play_cassettes.tests has the quizzes that take several.
 import server/scenarios { CommandResult, run_command, write_file }
-import /src/main { two_and_two, with_tool }
+import /src/main { two_and_two, two_tries, with_tool }
 import /src/samples { question }
 
 test "play prints what each pupil hears" with scenarios {
@@ -108,6 +108,48 @@ test "a late press can skip a shared passage, or hear it again on another track"
       "  0:09.600  [A] say   Bye.",
       "  0:10.600      motor stops",
     ]
+  })
+}
+
+test "pupils who lose part of a reply or a hint still get their second try" with scenarios {
+  with_tool(() => {
+    write_file("lake", two_tries)
+    juma = "pupil Juma\nmotor 200%\npress B 2.624 after lamp 1\n"
+    zawadi = "pupil Zawadi\npress B 1 after lamp 1\npress A at 15\npress D at 60\n"
+    write_file("class", "{juma}{zawadi}")
+    expected = """
+      Juma, with the motor at 200%
+        0:00.000  [A] ask   Which lake is Kisumu on? A, Victoria. B, Turkana.
+        0:03.000      lamp 1 lights
+        0:05.624      presses B
+        0:05.625      lamp goes out
+        0:05.724  [B] reply Not that one. (without the first 0.093 s)
+        0:06.178  [B] say   Its market sells tilapia.
+        0:07.178  [B] hint  Look west, and wait for the lamp.
+        0:09.178      lamp 2 lights
+        0:11.278      lamp goes out
+        0:11.330  [B] reply It is Victoria.
+        0:12.330      motor stops
+
+      Zawadi, with the motor at 100%
+        0:00.000  [A] ask   Which lake is Kisumu on? A, Victoria. B, Turkana.
+        0:06.000      lamp 1 lights
+        0:07.000      presses B
+        0:11.250      lamp goes out
+        0:11.355  [B] reply Not that one.
+        0:12.355  [B] say   Its market sells tilapia.
+        0:14.355  [B] hint  Look west, and wait for the lamp. (without the last 2.355 s)
+        0:15.000      presses A
+        0:15.100  [A] reply Hongera! Keep your button down. (without the first 3.745 s)
+        0:16.355  [A] say   Its market sells tilapia.
+        0:18.355      lamp 2 lights
+        0:22.555      lamp goes out
+        0:22.660  [A] reply Yes!
+        0:24.660      motor stops
+        1:00.000      presses D
+
+      """
+    expect run_command("play lake class") == CommandResult { stdout: expected }
   })
 }
 

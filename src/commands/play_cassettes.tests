@@ -86,6 +86,32 @@ test "a change of track carries on across a swap, which comes before a press" wi
   })
 }
 
+test "a press just before a swap clips both the closing and the opening" with scenarios {
+  with_tool(() => {
+    top = "switch 0.5\nfastest 100%\ncassette 15\nopening 2 Welcome back.\n"
+    write_file("long", "{top}closing 3 Next cassette.\n{questions(1, 2)}")
+    write_file("class", "pupil Baraka\npress C at 13.4")
+    expected = """
+      Baraka, with the motor at 100%
+        0:00.000  [A] ask   Question 1?
+        0:06.000      lamp 1 lights
+        0:08.000      lamp goes out
+        0:08.500  [A] reply Answer 1.
+        0:10.500  [A] say   Next cassette. (without the last 0.1 s)
+        0:13.400      presses C
+        0:13.500      cassette 2 starts
+        0:13.900  [C] say   Welcome back. (without the first 0.4 s)
+        0:15.500  [C] ask   Question 2?
+        0:21.500      lamp 2 lights
+        0:23.500      lamp goes out
+        0:24.000  [C] reply Answer 2.
+        0:26.000      motor stops
+
+      """
+    expect run_command("play long class") == CommandResult { stdout: expected }
+  })
+}
+
 test "keep moves a cut, and earlier cassettes take as much as they can" with scenarios {
   with_tool(() => {
     keep = "keep\n# This one follows from the last.\n"
@@ -124,6 +150,54 @@ test "keep moves a cut, and earlier cassettes take as much as they can" with sce
         1:08.000      lamp goes out
         1:08.000  [A] reply Answer 7.
         1:10.000      motor stops
+
+      """
+    expect run_command("play long class") == CommandResult { stdout: expected }
+  })
+}
+
+test "a keep far down the quiz moves a cut too" with scenarios {
+  with_tool(() => {
+    write_file("long", "{perfect}cassette 40\n{questions(1, 4)}keep\n{questions(5, 8)}")
+    write_file("class", "pupil Amina\npress C 1 after lamp 8")
+    expected = """
+      Amina, with the motor at 100%
+        0:00.000  [A] ask   Question 1?
+        0:06.000      lamp 1 lights
+        0:08.000      lamp goes out
+        0:08.000  [A] reply Answer 1.
+        0:10.000  [A] ask   Question 2?
+        0:16.000      lamp 2 lights
+        0:18.000      lamp goes out
+        0:18.000  [A] reply Answer 2.
+        0:20.000  [A] ask   Question 3?
+        0:26.000      lamp 3 lights
+        0:28.000      lamp goes out
+        0:28.000  [A] reply Answer 3.
+        0:30.000      cassette 2 starts
+        0:30.000  [A] ask   Question 4?
+        0:36.000      lamp 4 lights
+        0:38.000      lamp goes out
+        0:38.000  [A] reply Answer 4.
+        0:40.000  [A] ask   Question 5?
+        0:46.000      lamp 5 lights
+        0:48.000      lamp goes out
+        0:48.000  [A] reply Answer 5.
+        0:50.000  [A] ask   Question 6?
+        0:56.000      lamp 6 lights
+        0:58.000      lamp goes out
+        0:58.000  [A] reply Answer 6.
+        1:00.000      cassette 3 starts
+        1:00.000  [A] ask   Question 7?
+        1:06.000      lamp 7 lights
+        1:08.000      lamp goes out
+        1:08.000  [A] reply Answer 7.
+        1:10.000  [A] ask   Question 8?
+        1:16.000      lamp 8 lights
+        1:17.000      presses C
+        1:18.000      lamp goes out
+        1:18.000  [C] reply Answer 8.
+        1:20.000      motor stops
 
       """
     expect run_command("play long class") == CommandResult { stdout: expected }

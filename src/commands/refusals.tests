@@ -1,7 +1,7 @@
 // The files that are refused: first for a mistake, then for not fitting their cassettes, and then
 // for passing 31 years.
 import server/scenarios { CommandResult, run_command, write_file }
-import /src/main { quiz, two_and_two, with_tool }
+import /src/main { quiz, two_and_two, two_tries, with_tool }
 import /src/samples { perfect, question, questions }
 
 fn refusal(message: Str) -> CommandResult {
@@ -19,11 +19,28 @@ test "a mistake in a quiz is reported with its place" with scenarios {
   })
 }
 
+test "a second try needs a reply for every button too" with scenarios {
+  with_tool(() => {
+    write_file("bad", two_tries.replace("reply BCD 2", "reply BD 2"))
+    expect run_command("map bad")
+      == refusal("bad:7: button C needs a reply or a hint straight after this pause")
+  })
+}
+
 test "a mistake in a later pupil leaves no partial output" with scenarios {
   with_tool(() => {
     write_file("class", "pupil Amina\npupil Juma\npress A 1 after lamp 2")
     expect run_command("play quiz class")
       == refusal(`class:3: expected a lamp from 1 to 1, but found "2"`)
+  })
+}
+
+test "a second try has a lamp of its own, and there are no more" with scenarios {
+  with_tool(() => {
+    write_file("lake", two_tries)
+    write_file("class", "pupil Amina\npress A 1 after lamp 2\npupil Juma\npress B 1 after lamp 3")
+    expect run_command("play lake class")
+      == refusal(`class:4: expected a lamp from 1 to 2, but found "3"`)
   })
 }
 
@@ -60,6 +77,13 @@ test "a second setting below the top is refused as a repeat" with scenarios {
   with_tool(() => {
     write_file("bad", "leader 5\nsay 4 Karibu!\nleader 6\n{two_and_two}")
     expect run_command("cues bad") == refusal(`bad:3: "leader" is already set on line 1`)
+  })
+}
+
+test "a second setting with a bad value is refused as a repeat" with scenarios {
+  with_tool(() => {
+    write_file("bad", "closing 1 Well done.\n{question(1)}closing 0\n")
+    expect run_command("cues bad") == refusal(`bad:5: "closing" is already set on line 1`)
   })
 }
 
