@@ -2,9 +2,11 @@
 import cli
 import io
 import system
-import ./cassettes { Cassette, DoesNotFit, Playback }
+import ./cassettes { Cassette }
 import ./cue_sheet
+import ./cutting { DoesNotFit }
 import ./millis { clock }
+import ./playback { Playback, end_to_end }
 import ./pupils_file
 import ./quiz_file
 import ./source { Mistake }
@@ -44,7 +46,7 @@ fn compile(text: Str) -> List<Cassette> {
 }
 
 fn compile_to_play(text: Str) -> Playback {
-  cassettes.end_to_end(compile(text))
+  end_to_end(compile(text))
     else fail Mistake { line: none, message: "the cassettes would play for more than 31 years" }
 }
 

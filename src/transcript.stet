@@ -1,7 +1,7 @@
 // Prints what one pupil hears, sees and does.
-import ./cassettes { Playback }
 import ./mechanism { Motor, Track }
 import ./millis { Millis, clock, seconds }
+import ./playback { Playback }
 import ./pupils_file { Pupil }
 import ./tape { Tape }
 import ./toy { Heard }

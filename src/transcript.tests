@@ -2,6 +2,7 @@ import ./cassettes
 import ./mechanism { Speed, Tolerance }
 import ./millis
 import ./plain_tape
+import ./playback { end_to_end }
 import ./pupils_file
 import ./quiz_file
 import ./samples { Course, Sketch }
@@ -151,7 +152,7 @@ test "plainly recorded cassettes play end to end on one clock" (
   }
 
   expected.add("  {clock(time)}      motor stops\n")
-  playback = cassettes.end_to_end(all) else panic("these cassettes are short")
+  playback = end_to_end(all) else panic("these cassettes are short")
   pupil = pupils_file.parse("pupil P\nmotor {speed}%\npress {track.letter} at 0", [])[0]
   expect write(playback, pupil) == expected
 }

@@ -1,6 +1,6 @@
 // Shows that a split of the runs, by their lengths, is a split of the quiz, and the other way
 // round. Nothing here runs.
-part of cassettes
+part of cutting
 
 spec fn are_places_to_cut(steps: [Step], places: [Int]) -> Bool {
   places.size >= 2
