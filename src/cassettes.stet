@@ -9,10 +9,15 @@ import ./tape { Tape, lay_out }
 // before it.
 pub data Cassette {
   tape: Tape,
-  heading: Text? = none,
+  label: Label? = none,  // none if the quiz has no `cassette`
   questions_before: Int = 0,
   lamps_before: Int = 0,
 }
+
+// Which cassette this is, counted from 1, and how many the quiz has.
+pub data Label { number: Int, total: Int }
+
+pub fn Cassette.questions(self) -> Int { @tape.script.steps.count(step => step.kind is :ask) }
 
 pub fn record(take quiz: Quiz) -> List<Cassette> {
   // No cassette is too long, and no split that fits has fewer.
@@ -60,13 +65,12 @@ pub fn record(take quiz: Quiz) -> List<Cassette> {
       cassette.holds(quiz, cuts[at], cuts[at + 1]) and cassette.tape.length <= capacity
     }
 
-    script = excerpt(quiz, cuts[index], cuts[index + 1])
-    questions = count_questions(script.steps)
-    lamps = script.steps.count(step => step.kind is :pause)
-    heading = "Cassette {index + 1} of {count}, {name_questions(questions_before, questions)}"
-    cassettes.push(Cassette { tape: lay_out(script), heading, questions_before, lamps_before })
-    questions_before += questions
-    lamps_before += lamps
+    tape = lay_out(excerpt(quiz, cuts[index], cuts[index + 1]))
+    label = Label { number: index + 1, total: count }
+    cassette = Cassette { tape, label, questions_before, lamps_before }
+    questions_before += cassette.questions()
+    lamps_before += cassette.tape.script.steps.count(step => step.kind is :pause)
+    cassettes.push(cassette)
   }
 
   cassettes
@@ -85,12 +89,6 @@ spec fn Cassette.is_shortest(self) -> Bool {
 }
 
 pub spec fn lamps_on(cassettes: [Cassette]) -> Int { cassettes.sum(each => each.tape.lamps()) }
-
-fn count_questions(steps: [Step]) -> Int { steps.count(step => step.kind is :ask) }
-
-fn name_questions(before: Int, count: Int) -> Text {
-  if count == 1 { "question {before + 1}" } else { "questions {before + 1} to {before + count}" }
-}
 
 fn excerpt(quiz: Quiz, from: Int, to: Int) -> Script {
   claim result.steps == quiz.steps_between(from, to) and result.tolerance == quiz.script.tolerance

@@ -50,15 +50,6 @@ test "without a cassette's length, the other lines change nothing" (course: Cour
   expect record(quiz) == [Cassette { tape: lay_out(quiz.script) }]
 }
 
-test "each heading counts the cassettes and names the questions" {
-  cassettes = record(quiz_file.parse("{perfect}cassette 20\n{questions(1, 5)}"))
-  expect cassettes.filter_map(cassette => cassette.heading) == [
-    "Cassette 1 of 3, questions 1 to 2",
-    "Cassette 2 of 3, questions 3 to 4",
-    "Cassette 3 of 3, question 5",
-  ]
-}
-
 test "the introduction is never cut off from the first question" {
   expect record(
     quiz_file.parse("{perfect}cassette 14\nsay 5 Karibu!\n{question(1)}")

@@ -1,6 +1,7 @@
 // The sheet that a studio records the four tracks from.
 import ./cassettes { Cassette }
 import ./cues { Cue }
+import ./heading
 import ./mechanism { Track }
 import ./millis { clock, seconds }
 
@@ -13,7 +14,7 @@ pub fn write(cassettes: [Cassette]) -> Text {
   var sheet = ""
   for index, cassette in cassettes {
     if index > 0 { sheet.add("\n") }
-    if cassette.heading is some(heading) { sheet.add("{heading}\n\n") }
+    sheet.add(heading.write(cassette))
     add_cassette(edit sheet, cassette)
   }
 

@@ -1,6 +1,7 @@
 // Draws the four tracks side by side, a question at a time.
 import ./cassettes { Cassette }
 import ./cues { Cue }
+import ./heading
 import ./mechanism { Track }
 import ./millis { Millis, clock }
 import ./script { Kind }
@@ -14,7 +15,7 @@ data Section { title: Text, from: Millis }
 pub fn draw(cassettes: [Cassette]) -> Text {
   var picture = ""
   for cassette in cassettes {
-    if cassette.heading is some(heading) { picture.add("{heading}\n\n") }
+    picture.add(heading.write(cassette))
     add_tape(edit picture, cassette.tape, cassette.questions_before)
   }
 
