@@ -56,16 +56,16 @@ pub fn record(take quiz: Quiz) -> List<Cassette> {
   claim if fails DoesNotFit(blame) { blame.is_fair(old quiz) }
 
   capacity = quiz.capacity else return [Cassette { tape: lay_out(take quiz.script) }]
-  cuts = choose_cuts(quiz, capacity)
-  count = cuts.size - 1
+  step_cuts = choose_cuts(quiz, capacity)
+  count = step_cuts.size - 1
   var cassettes = List<Cassette>(), questions_before = 0, lamps_before = 0
   for index in 0..count {
     invariant cassettes.size == index and lamps_before == lamps_on(cassettes)
     invariant every at, cassette in cassettes {
-      cassette.holds(quiz, cuts[at], cuts[at + 1]) and cassette.tape.length <= capacity
+      cassette.holds(quiz, step_cuts[at], step_cuts[at + 1]) and cassette.tape.length <= capacity
     }
 
-    tape = lay_out(excerpt(quiz, cuts[index], cuts[index + 1]))
+    tape = lay_out(excerpt(quiz, step_cuts[index], step_cuts[index + 1]))
     label = Label { number: index + 1, total: count }
     cassette = Cassette { tape, label, questions_before, lamps_before }
     questions_before += cassette.questions()

@@ -35,13 +35,13 @@ test "agrees with recording every split plainly" (course: Course) {
     return
   }
 
-  cuts = expected else panic("no split fits")
-  expect cassettes.size == cuts.size - 1
+  step_cuts = expected else panic("no split fits")
+  expect cassettes.size == step_cuts.size - 1
   for at, cassette in cassettes {
-    expect cassette.tape.script == plain_script(quiz, cuts[at], cuts[at + 1])
-    expect cassette.tape.length == plain_length(quiz, cuts[at], cuts[at + 1])
-    expect cassette.questions_before == asks.count(ask => ask < cuts[at])
-    expect cassette.lamps_before == steps[..cuts[at]].count(step => step.kind is :pause)
+    expect cassette.tape.script == plain_script(quiz, step_cuts[at], step_cuts[at + 1])
+    expect cassette.tape.length == plain_length(quiz, step_cuts[at], step_cuts[at + 1])
+    expect cassette.questions_before == asks.count(ask => ask < step_cuts[at])
+    expect cassette.lamps_before == steps[..step_cuts[at]].count(step => step.kind is :pause)
   }
 }
 

@@ -1,5 +1,6 @@
 // Chooses where to cut a quiz into cassettes. It measures the runs of questions that have to stay
 // together, has split.stet decide from their lengths, and turns the answer back into steps.
+// So `run_cuts` counts the runs before each cut, and `step_cuts` counts the steps.
 import ./millis { Millis }
 import ./quiz { Quiz, may_cut_before }
 import ./script { Step, has_question_before }
@@ -47,15 +48,15 @@ pub fn choose_cuts(quiz: Quiz, capacity: Millis) -> List<Int> {
     if quiz.fits(rival, capacity) { fits_by_runs(quiz, places, runs, rival, capacity) }
   }
 
-  cuts = runs.best_split(capacity) catch e {
+  run_cuts = runs.best_split(capacity) catch e {
     questions = steps[places[e.run]..places[e.run + 1]].filter(step => step.kind is :ask)
     proof blames_either_way(quiz, places, runs, e, capacity)
     fail DoesNotFit { line: questions[0].line, questions: questions.size, needs: e.needs, capacity }
   }
 
-  at_steps = cuts.map(cut => places[cut])
-  proof fits_either_way(quiz, places, runs, cuts, at_steps, capacity)
-  at_steps
+  step_cuts = run_cuts.map(cut => places[cut])
+  proof fits_either_way(quiz, places, runs, run_cuts, step_cuts, capacity)
+  step_cuts
 }
 
 // The script's start and end are included. The introduction stays with the first question.

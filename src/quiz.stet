@@ -14,14 +14,14 @@ pub data Quiz {
 
 // A split is a list of the steps at which its cassettes start, and then the end of the script. This
 // one cuts only where it may, and none of its cassettes is longer than `limit`.
-pub spec fn Quiz.fits(self, cuts: [Int], limit: Int) -> Bool {
-  cuts.size >= 2
-    and cuts[0] == 0
-    and cuts[cuts.size - 1] == @script.steps.size
-    and (every at in 1..cuts.size - 1 { may_cut_before(@script.steps, cuts[at]) })
-    and every at in 1..cuts.size {
-      0 <= cuts[at - 1] < cuts[at] <= @script.steps.size
-        and @length_between(cuts[at - 1], cuts[at]) <= limit
+pub spec fn Quiz.fits(self, step_cuts: [Int], limit: Int) -> Bool {
+  step_cuts.size >= 2
+    and step_cuts[0] == 0
+    and step_cuts[step_cuts.size - 1] == @script.steps.size
+    and (every at in 1..step_cuts.size - 1 { may_cut_before(@script.steps, step_cuts[at]) })
+    and every at in 1..step_cuts.size {
+      0 <= step_cuts[at - 1] < step_cuts[at] <= @script.steps.size
+        and @length_between(step_cuts[at - 1], step_cuts[at]) <= limit
     }
 }
 

@@ -62,46 +62,46 @@ proof fn needs_its_playing_time(quiz: Quiz, places: [Int], runs: Runs, from: Int
   }
 }
 
-// `cuts` counts runs, and `at_steps` is the same split by steps.
-spec fn is_same_split(places: [Int], cuts: [Int], at_steps: [Int]) -> Bool {
-  cuts.size == at_steps.size
-    and every at, cut in cuts { 0 <= cut < places.size and places[cut] == at_steps[at] }
+spec fn is_same_split(places: [Int], run_cuts: [Int], step_cuts: [Int]) -> Bool {
+  run_cuts.size == step_cuts.size
+    and every at, cut in run_cuts { 0 <= cut < places.size and places[cut] == step_cuts[at] }
 }
 
 proof fn fits_either_way(
   quiz: Quiz,
   places: [Int],
   runs: Runs,
-  cuts: [Int],
-  at_steps: [Int],
+  run_cuts: [Int],
+  step_cuts: [Int],
   limit: Int,
 ) {
-  require measures(quiz, places, runs) and is_same_split(places, cuts, at_steps)
+  require measures(quiz, places, runs) and is_same_split(places, run_cuts, step_cuts)
 
-  claim runs.fits(cuts, limit) == quiz.fits(at_steps, limit)
+  claim runs.fits(run_cuts, limit) == quiz.fits(step_cuts, limit)
 
-  prove every at in 1..cuts.size {
-    if cuts[at - 1] < cuts[at] {
-      runs.needs(cuts[at - 1], cuts[at]) == quiz.length_between(at_steps[at - 1], at_steps[at])
+  prove every at in 1..run_cuts.size {
+    if run_cuts[at - 1] < run_cuts[at] {
+      runs.needs(run_cuts[at - 1], run_cuts[at])
+        == quiz.length_between(step_cuts[at - 1], step_cuts[at])
     }
   } by {
-    if cuts[at - 1] < cuts[at] {
-      needs_its_playing_time(quiz, places, runs, cuts[at - 1], cuts[at])
+    if run_cuts[at - 1] < run_cuts[at] {
+      needs_its_playing_time(quiz, places, runs, run_cuts[at - 1], run_cuts[at])
     }
   }
 }
 
-spec fn by_runs(places: [Int], at_steps: [Int]) -> [Int] {
-  at_steps.map(step => places.find(step) else 0)
+spec fn by_runs(places: [Int], step_cuts: [Int]) -> [Int] {
+  step_cuts.map(step => places.find(step) else 0)
 }
 
-proof fn fits_by_runs(quiz: Quiz, places: [Int], runs: Runs, at_steps: [Int], limit: Int) {
-  require measures(quiz, places, runs) and quiz.fits(at_steps, limit)
+proof fn fits_by_runs(quiz: Quiz, places: [Int], runs: Runs, step_cuts: [Int], limit: Int) {
+  require measures(quiz, places, runs) and quiz.fits(step_cuts, limit)
 
-  claim is_same_split(places, by_runs(places, at_steps), at_steps)
-  claim runs.fits(by_runs(places, at_steps), limit)
+  claim is_same_split(places, by_runs(places, step_cuts), step_cuts)
+  claim runs.fits(by_runs(places, step_cuts), limit)
 
-  fits_either_way(quiz, places, runs, by_runs(places, at_steps), at_steps, limit)
+  fits_either_way(quiz, places, runs, by_runs(places, step_cuts), step_cuts, limit)
 }
 
 proof fn has_room_either_way(
