@@ -27,10 +27,11 @@ pub fn record(take quiz: Quiz) -> List<Cassette> {
     }
   }
 
-  // The cassettes have just the steps of one of those splits.
-  claim if succeeds and (old quiz).capacity is some(limit) {
+  // Every tape is made from the quiz's settings, and from just its own steps in a split that the
+  // quiz allows.
+  claim if succeeds {
     any split: List<Int> {
-      (old quiz).fits(split, limit)
+      (old quiz).allows(split)
         and result.size == split.size - 1
         and every at, cassette in result { cassette.holds(old quiz, split[at], split[at + 1]) }
     }
@@ -43,11 +44,6 @@ pub fn record(take quiz: Quiz) -> List<Cassette> {
     }
   }
 
-  // Every tape has the quiz's leader, even without `cassette`.
-  claim if succeeds {
-    every cassette in result { cassette.tape.script.leader == (old quiz).script.leader }
-  }
-
   claim if fails DoesNotFit {
     (old quiz).capacity is some(limit)
       and every rival: List<Int> { not (old quiz).fits(rival, limit) }
@@ -55,6 +51,8 @@ pub fn record(take quiz: Quiz) -> List<Cassette> {
 
   claim if fails DoesNotFit(blame) { blame.is_fair(old quiz) }
 
+  // Without `cassette`, the split is the whole script, which needn't be copied or checked again.
+  prove if quiz.capacity is none { quiz.allows([0, quiz.script.steps.size]) }
   capacity = quiz.capacity else return [Cassette { tape: lay_out(take quiz.script) }]
   step_cuts = choose_cuts(quiz, capacity)
   count = step_cuts.size - 1

@@ -25,6 +25,12 @@ pub spec fn Quiz.fits(self, step_cuts: [Int], limit: Int) -> Bool {
     }
 }
 
+// A quiz with `cassette` allows any split that fits. One without it is never cut.
+pub spec fn Quiz.allows(self, step_cuts: [Int]) -> Bool {
+  limit = @capacity else return step_cuts == [0, @script.steps.size]
+  @fits(step_cuts, limit)
+}
+
 // Some cassette that's no longer than `limit` could carry this step, with its question alone or
 // with any of its neighbours.
 pub spec fn Quiz.has_room_for(self, step: Int, limit: Int) -> Bool {
