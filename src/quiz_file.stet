@@ -5,56 +5,90 @@ import ./quiz { Announcement, Quiz }
 import ./script { Buttons, Flaw, Kind, Script, Step }
 import ./source { Line, Mistake }
 
-const keywords =
-  "say, ask, pause, reply, hint, keep, switch, fastest, leader, cassette, opening or closing"
+// Each of these is a keyword that goes at the top, at most once.
+type Setting = switch | fastest | leader | cassette | opening | closing
+
+// What the lines at the top have set so far.
+data Settings {
+  tolerance: Tolerance = Tolerance {},
+  leader: Millis = 0,
+  capacity: Millis? = none,
+  opening: Announcement? = none,
+  closing: Announcement? = none,
+}
+
+// A quiz that has been read up to some line.
+data Draft {
+  settings: Settings = Settings {},
+  setting_lines: Map<Setting, Int> = Map(),
+  steps: List<Step> = [],
+  has_question: Bool = false,
+  open_keep: Int? = none,  // the line of a `keep` that hasn't had its question yet
+}
 
 pub fn parse(text: Str) -> Quiz {
-  var steps = List<Step>(), tolerance = Tolerance {}, leader: Millis = 0
-  var capacity: Millis? = none, opening: Announcement? = none, closing: Announcement? = none
-  var setting_lines = Map<Text, Int>(), has_question = false
-  var open_keep: Int? = none  // the line of a `keep` that hasn't had its question yet
-  source.each_line(text, (edit line) => {
-    keyword = line.word()
-    if keyword is "switch" | "fastest" | "leader" | "cassette" | "opening" | "closing" {
-      if setting_lines.get(keyword) is some(first) {
-        fail line.mistake("\"{keyword}\" is already set on line {first}")
-      }
+  var draft = Draft {}
+  source.each_line(text, (edit line) => draft.read(edit line))
+  draft.finish()
+}
 
-      // A setting halfway down would look as if it applied only from there on.
-      if not steps.is_empty() {
-        fail line.mistake("\"{keyword}\" applies to the whole tape, so it has to be at the top")
-      }
+fn Draft.read(edit self, edit line: Line) {
+  keyword = line.word()
+  if Setting.from_name(keyword) is some(setting) {
+    @add_setting(setting, edit line)
+  } else if keyword == "keep" {
+    @add_keep(line)
+  } else {
+    @add_step(read_step(keyword, edit line))
+  }
+}
 
-      setting_lines[keyword] = line.number
-    }
+// A repeat is reported first, then a setting that's below the top, and only then a bad value.
+fn Draft.add_setting(edit self, setting: Setting, edit line: Line) {
+  if @setting_lines.get(setting) is some(first) {
+    fail line.mistake("\"{setting.name}\" is already set on line {first}")
+  }
 
-    match keyword {
-      "switch" => tolerance.switch_time = line.time()
-      "fastest" => tolerance.fastest = read_top_speed(edit line)
-      "leader" => leader = line.time()
-      "cassette" => capacity = read_length(edit line)
-      "opening" => opening = read_step("say", edit line)
-      "closing" => closing = read_step("say", edit line)
-      "keep" => {
-        if open_keep is some(earlier) { fail stray_keep(earlier) }
-        if not has_question { fail line.mistake("\"keep\" needs a question before it") }
-        open_keep = line.number
-      }
-      else => {
-        var step = read_step(keyword, edit line)
-        if open_keep.take() is some(keep) {
-          if step.kind is not :ask { fail stray_keep(keep) }
-          step.is_kept = true
-        }
+  // A setting halfway down would look as if it applied only from there on.
+  if not @steps.is_empty() {
+    fail line.mistake("\"{setting.name}\" applies to the whole tape, so it has to be at the top")
+  }
 
-        if step.kind is :ask { has_question = true }
-        steps.push(step)
-      }
-    }
-  })
+  @setting_lines[setting] = line.number
+  @settings.read(setting, edit line)
+}
 
-  if open_keep is some(keep) { fail stray_keep(keep) }
-  script = Script(steps, tolerance, leader) catch e {
+fn Settings.read(edit self, setting: Setting, edit line: Line) {
+  match setting {
+    :switch => @tolerance.switch_time = line.time()
+    :fastest => @tolerance.fastest = read_top_speed(edit line)
+    :leader => @leader = line.time()
+    :cassette => @capacity = read_length(edit line)
+    :opening => @opening = read_step("say", edit line)
+    :closing => @closing = read_step("say", edit line)
+  }
+}
+
+fn Draft.add_keep(edit self, line: Line) {
+  if @open_keep is some(earlier) { fail stray_keep(earlier) }
+  if not @has_question { fail line.mistake("\"keep\" needs a question before it") }
+  @open_keep = line.number
+}
+
+fn Draft.add_step(edit self, take step: Step) {
+  if @open_keep.take() is some(keep) {
+    if step.kind is not :ask { fail stray_keep(keep) }
+    step.is_kept = true
+  }
+
+  if step.kind is :ask { @has_question = true }
+  @steps.push(step)
+}
+
+fn Draft.finish(take self) -> Quiz {
+  if @open_keep is some(keep) { fail stray_keep(keep) }
+  Settings { tolerance, leader, capacity, opening, closing } = take @settings
+  script = Script(take @steps, tolerance, leader) catch e {
     fail Mistake { line: e.line, message: explain(e.flaw) }
   }
 
@@ -76,12 +110,18 @@ fn read_step(keyword: Str, edit line: Line) -> Step {
     "pause" => :pause
     "reply" => :reply(read_buttons(edit line))
     "hint" => :hint(read_buttons(edit line))
-    else => fail line.expected(keywords, keyword)
+    else => fail line.expected(list_keywords(), keyword)
   }
 
   length = read_length(edit line)
   words = if kind is :pause { "" } else { line.remainder("the words to speak") }
   Step { kind, length, words, line: line.number }
+}
+
+fn list_keywords() -> Text {
+  settings = Setting.all.map(setting => setting.name)
+  last = settings.size - 1
+  "say, ask, pause, reply, hint, keep, {settings[..last].join(", ")} or {settings[last]}"
 }
 
 fn read_length(edit line: Line) -> Millis {

@@ -55,18 +55,19 @@ test "a leader is a time at the top, which may be 0" {
   expect mistake_in("leader {time}") == mistake_in("switch {time}")
 }
 
-type Setting = switch | fastest | leader | cassette | opening | closing
+// The settings as README.md lists them, kept apart from the list that these tests check.
+type TopLine = switch | fastest | leader | cassette | opening | closing
 
 // With only two values, a setting that is written twice often says the same.
 type Value = Int where 100 <= it <= 101
 
-table unit(setting: Setting) -> Str {
+table unit(setting: TopLine) -> Str {
   :fastest             => "%"
   :opening or :closing => " Hi"
   else                 => ""
 }
 
-fn value_in(quiz: Quiz, setting: Setting) -> Int? {
+fn value_in(quiz: Quiz, setting: TopLine) -> Int? {
   match setting {
     :switch => quiz.script.tolerance.switch_time / 1000
     :fastest => Int(quiz.script.tolerance.fastest)
@@ -78,7 +79,7 @@ fn value_in(quiz: Quiz, setting: Setting) -> Int? {
 }
 
 test "every setting that is written counts, or the first repeat is refused" (
-  drawn: [(Setting, Value)?; 7],
+  drawn: [(TopLine, Value)?; 7],
 ) {
   written = drawn.filter_map(line => line)
   top = written.map(((setting, value)) => "{setting.name} {value}{unit(setting)}\n").join("")
@@ -95,11 +96,26 @@ test "every setting that is written counts, or the first repeat is refused" (
 }
 
 test "any setting is refused the second time, wherever that is" {
-  setting = each(Setting.all)
+  setting = each(TopLine.all)
   line = "{setting.name} 100{unit(setting)}"
   (between, second) = each(("", 3), ("# More\n\n", 5), ("{one_question}\n", 6))
   expect mistake_in("\n{line}\n{between}{line}\n{one_question}")
     == "{second}: \"{setting.name}\" is already set on line 2"
+}
+
+test "a setting is checked for a repeat, then for being at the top, and then for its value" {
+  setting = each(TopLine.all)
+  name = setting.name
+  expect mistake_in("{name} 100{unit(setting)}\nsay 1 Hi\n{name} x")
+    == "3: \"{name}\" is already set on line 1"
+  expect mistake_in("say 1 Hi\n{name} x")
+    == "2: \"{name}\" applies to the whole tape, so it has to be at the top"
+}
+
+test "a mistake in the line after a keep is reported before the keep is" {
+  expect mistake_in("{one_question}\nkeep\nsay 0 Hi") == "5: a length can't be zero"
+  expect mistake_in("{one_question}\nkeep\nleader 1")
+    == `5: "leader" applies to the whole tape, so it has to be at the top`
 }
 
 test "names the mistake in a line" {
