@@ -44,16 +44,6 @@ spec fn ends_in(stretch: Stretch, before: [Heard], part: Heard) -> Bool {
     })
 }
 
-spec fn are_on_tape(tape: Tape, heard: [Heard]) -> Bool {
-  every part in heard { is_on_tape(tape, part) }
-}
-
-spec fn are_apart(heard: [Heard]) -> Bool {
-  is_never_split(heard) and every later in 0..heard.size {
-    every at in 0..later { heard[at].to <= heard[later].from }
-  }
-}
-
 spec fn ends_by(heard: [Heard], position: Int) -> Bool {
   every part in heard { part.to <= position }
 }
