@@ -17,7 +17,7 @@ pub fn Cue.length(self) -> Int { @to - @from }
 
 pub fn on_track(tape: Tape, track: Track) -> List<Cue> {
   claim never panics
-  claim is_unbroken(result) and end_of(result) == tape.length
+  claim is_unbroken(result) and filled_to(result) == tape.length
   claim every cue in result { is_true_to(tape, track, cue) }
   claim every cue in result { respects_leader(tape, cue) }
   claim every at, step in tape.script.steps {
@@ -28,9 +28,9 @@ pub fn on_track(tape: Tape, track: Track) -> List<Cue> {
   fill_to(edit cues, tape.script.leader, :leader)
   for at, step in tape.script.steps {
     invariant pauses == pauses_before(tape.script.steps, at)
-    invariant is_unbroken(cues) and end_of(cues) <= tape.length
-    invariant at == tape.starts.size or end_of(cues) <= tape.start(at, track)
-    invariant end_of(cues) >= tape.script.leader
+    invariant is_unbroken(cues) and filled_to(cues) <= tape.length
+    invariant at == tape.starts.size or filled_to(cues) <= tape.start(at, track)
+    invariant filled_to(cues) >= tape.script.leader
     invariant every cue in cues { is_true_to(tape, track, cue) and respects_leader(tape, cue) }
     invariant every done in 0..at {
       if tape.script.steps[done].is_written_for(track) { has_step(tape, track, done, cues) }
@@ -53,10 +53,11 @@ pub fn on_track(tape: Tape, track: Track) -> List<Cue> {
 
 // The first cue starts at 0, and each of the others where the one before it ends.
 pub spec fn is_unbroken(cues: [Cue]) -> Bool {
-  every at, cue in cues { cue.from == end_of(cues[..at]) }
+  every at, cue in cues { cue.from == filled_to(cues[..at]) }
 }
 
-pub spec fn end_of(cues: [Cue]) -> Int { cues.last()?.to else 0 }
+// Returns the position that these cues reach.
+pub spec fn filled_to(cues: [Cue]) -> Int { cues.last()?.to else 0 }
 
 pub proof fn never_overlap(cues: [Cue], one: Int, next: Int) {
   require is_unbroken(cues) and 0 <= one < next < cues.size

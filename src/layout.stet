@@ -1,5 +1,6 @@
-// The rules in NOTES.md, for any way at all of putting a script on tape. They're the yardstick for
-// "no tape is shorter", so they call none of the code that lays a tape out. Nothing here runs.
+// What rules 1 to 6 in NOTES.md ask of where the steps go, for any way at all of putting a script
+// on one tape. That's the yardstick for rule 7, that no tape is shorter, so it calls none of the
+// code that lays a tape out. Nothing here runs.
 import ./mechanism { Track }
 import ./script { Script }
 

@@ -1,4 +1,6 @@
-// The rules in NOTES.md, stated from the pupil's side. Nothing here runs.
+// What a pupil and the studio can rely on for one tape: rules 1 to 6 in NOTES.md, and that the cues
+// keep them. `lay_out` claims that no tape is shorter, `toy.play` that no passage is split, and
+// `cassettes.record` has the rules about cassettes. Nothing here runs.
 import ./cues
 import ./layout { Layout }
 import ./mechanism { Motor, Track }

@@ -1,4 +1,5 @@
-// A quiz as its author wrote it: a list of passages and pauses, with no positions yet.
+// What goes on one tape: a list of passages and pauses, with no positions yet. That may be a whole
+// quiz, one of its cassettes, or several cassettes that have been joined for `play`.
 import ./mechanism { Tolerance, Track }
 import ./millis { Millis }
 
@@ -133,6 +134,8 @@ pub fn Script.new(
   Script { steps, tolerance, leader }
 }
 
+// Only the steps of `next` are added. A script's leader is the one at its very start, so
+// `Tape.append` keeps the leader of `next` another way, as blank tape before those steps.
 pub fn Script.append(edit self, take next: Script) { @steps.append(take next.steps) }
 
 fn check_order(steps: [Step]) {

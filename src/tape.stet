@@ -44,7 +44,7 @@ spec fn is_in_order(script: Script, starts: [Positions]) -> Bool {
   every later in 0..starts.size {
     every at in 0..later {
       every track: Track {
-        end_of(script, starts, at, track) <= starts[later][Int(track)]
+        end_with_gap(script, starts, at, track) <= starts[later][Int(track)]
       }
     }
   }
@@ -52,18 +52,19 @@ spec fn is_in_order(script: Script, starts: [Positions]) -> Bool {
 
 spec fn ends_by(script: Script, starts: [Positions], limit: Positions) -> Bool {
   every at in 0..starts.size {
-    every track: Track { end_of(script, starts, at, track) <= limit[Int(track)] }
+    every track: Track { end_with_gap(script, starts, at, track) <= limit[Int(track)] }
   }
 }
 
-spec fn end_of(script: Script, starts: [Positions], at: Int, track: Track) -> Int {
+// Returns where a step ends on a track. Unlike `Tape.end`, this includes a pause's guard gap.
+spec fn end_with_gap(script: Script, starts: [Positions], at: Int, track: Track) -> Int {
   step = script.steps[at]
   starts[at][Int(track)]
-    + if step.is_written_for(track) { room_for(step, script.tolerance) } else { 0 }
+    + if step.is_written_for(track) { length_on_tape(step, script.tolerance) } else { 0 }
 }
 
-// A pause is stretched to last its written time on the fastest motor.
-pub fn room_for(step: Step, tolerance: Tolerance) -> Int {
+// A pause is stretched to last its written time on the fastest motor, and includes its guard gap.
+pub fn length_on_tape(step: Step, tolerance: Tolerance) -> Int {
   if step.kind is not :pause { return step.length }
   tolerance.tape_for(step.length) + tolerance.guard_gap()
 }
@@ -140,11 +141,11 @@ fn latest(positions: Positions) -> Millis {
 }
 
 fn positions_after(step: Step, start: Positions, tolerance: Tolerance) -> Positions {
-  room = room_for(step, tolerance)
+  length = length_on_tape(step, tolerance)
   var end = start
   for track in Track.all {
     if not step.is_on(track) { continue }
-    end[Int(track)] = Millis.of(start[Int(track)] + room) else fail TooLong { line: step.line }
+    end[Int(track)] = Millis.of(start[Int(track)] + length) else fail TooLong { line: step.line }
   }
 
   end
@@ -186,7 +187,7 @@ pub fn Tape.append(edit self, take next: Tape) -> Bool {
 pub spec fn Tape.is_blank(self, from: Int, length: Int) -> Bool {
   from + length <= @length and every at in 0..@starts.size {
     every track: Track {
-      end_of(@script, @starts, at, track) <= from or @starts[at][Int(track)] >= from + length
+      end_with_gap(@script, @starts, at, track) <= from or @starts[at][Int(track)] >= from + length
     }
   }
 }
@@ -226,7 +227,7 @@ pub fn Tape.end(self, at: Int, track: Track) -> Millis {
 pub proof fn Tape.keeps_order(self, at: Int, later: Int, track: Track) {
   require 0 <= at < later < @starts.size
 
-  claim end_of(@script, @starts, at, track) <= @start(later, track)
+  claim end_with_gap(@script, @starts, at, track) <= @start(later, track)
 }
 
 pub data Pause { from: Millis, to: Millis }

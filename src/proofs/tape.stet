@@ -18,15 +18,15 @@ spec fn Ends.shifted(self, offset: Int) -> Ends {
 spec fn ends_after(steps: [Step], tolerance: Tolerance) -> Ends {
   step = steps.last() else return Ends { a: 0, b: 0, c: 0, d: 0 }
   before = ends_after(steps[..steps.size - 1], tolerance)
-  room = room_for(step, tolerance)
+  length = length_on_tape(step, tolerance)
   match step.kind {
-    :ask | :pause => Ends { a: room, b: room, c: room, d: room }.shifted(before.furthest())
-    :say => before.shifted(room)
+    :ask | :pause => Ends { a: length, b: length, c: length, d: length }.shifted(before.furthest())
+    :say => before.shifted(length)
     :reply(buttons) | :hint(buttons) => Ends {
-      a: before.a + if buttons[0] { room } else { 0 },
-      b: before.b + if buttons[1] { room } else { 0 },
-      c: before.c + if buttons[2] { room } else { 0 },
-      d: before.d + if buttons[3] { room } else { 0 },
+      a: before.a + if buttons[0] { length } else { 0 },
+      b: before.b + if buttons[1] { length } else { 0 },
+      c: before.c + if buttons[2] { length } else { 0 },
+      d: before.d + if buttons[3] { length } else { 0 },
     }
   }
 }
