@@ -23,11 +23,12 @@ test "agrees with recording every split plainly" (course: Course) {
   steps = quiz.script.steps
   asks = List.filled_by(steps.size, at => Int(at)).filter(at => steps[at].kind is :ask)
   places = [0] + asks[1..].filter(at => not steps[at].is_kept) + [steps.size]
-  expected = plain_split.choose(places, course.capacity, (from, to) => plain_length(quiz, from, to))
+  length = plain_length(quiz, _, _)
+  expected = plain_split.choose(places, course.capacity, length)
 
   cassettes = record(quiz) catch DoesNotFit(e) {
     expect expected is none
-    blame = plain_split.blame(places, course.capacity, (from, to) => plain_length(quiz, from, to))
+    blame = plain_split.blame(places, course.capacity, length)
     (run, needs) = blame else panic("every run fits")
     blamed = asks.filter(at => places[run] <= at < places[run + 1])
     expect (e.line, e.questions) == (steps[blamed[0]].line, blamed.size)

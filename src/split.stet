@@ -18,7 +18,7 @@ pub type Runs {
     every at in 0..later { @totals[at] <= @totals[later] }
   }
 
-pub fn Runs.new(lengths: [Millis], opening: Millis, closing: Millis, leader: Millis = 0) -> Runs {
+pub fn Runs.new(lengths: [Millis], opening: Millis, closing: Millis, leader: Millis) -> Runs {
   require lengths.size > 0
   claim result.totals.size == lengths.size + 1
   claim every at, total in result.totals { total == lengths[..at].sum() }
