@@ -58,6 +58,7 @@ pub data Sketch {
   leader: Brief?,
 }
 
+// Each passage's words are its place in the script, as in "p3".
 pub fn Sketch.script(self) -> Script {
   var steps = List<Step>()
   if @introduction is some(length) { steps.push(say(length)) }
@@ -66,6 +67,7 @@ pub fn Sketch.script(self) -> Script {
     if round is some(next) { add_round(edit steps, next) }
   }
 
+  for at in 0..steps.size { steps[at].words = "p{at}" }
   Script(steps, Tolerance { switch_time: @switch_time else 0, fastest: @fastest }, @leader else 0)
 }
 
@@ -92,18 +94,18 @@ fn Response.step(self, chosen: Buttons) -> Step {
   Step { kind: if @is_hint { :hint(chosen) } else { :reply(chosen) }, length: @length }
 }
 
-// Writes the sketch as a quiz file. Each passage's words are its place in the script, as in "p3".
+// Writes the sketch as a quiz file.
 pub fn Sketch.file(self) -> Text {
   var text = "switch 0.{(@switch_time else 0).zero_pad(3)}\nfastest {@fastest}%\n"
   if @leader is some(length) { text.add("leader 0.{length.zero_pad(3)}\n") }
-  for at, step in @script().steps {
+  for step in @script().steps {
     length = "0.{step.length.zero_pad(3)}"
     text.add(match step.kind {
-      :say => "say {length} p{at}\n"
-      :ask => "ask {length} p{at}\n"
+      :say => "say {length} {step.words}\n"
+      :ask => "ask {length} {step.words}\n"
       :pause => "pause {length}\n"
-      :reply(chosen) if chosen.has(true) => "reply {letters_of(chosen)} {length} p{at}\n"
-      :hint(chosen) if chosen.has(true) => "hint {letters_of(chosen)} {length} p{at}\n"
+      :reply(chosen) if chosen.has(true) => "reply {letters_of(chosen)} {length} {step.words}\n"
+      :hint(chosen) if chosen.has(true) => "hint {letters_of(chosen)} {length} {step.words}\n"
       :reply(_) | :hint(_) => "# A response for no button can't be written down.\n"
     })
   }

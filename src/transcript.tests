@@ -100,25 +100,41 @@ test "leaving a track and coming back at once changes no passage's line" (
   expect sounds_in(hammered(instant, speed, presses)) == sounds_in(hammered(instant, speed, []))
 }
 
+// Returns the lines for a pupil who stays on `track`, while plainly recorded tapes play end to end.
+fn plain_transcript(scripts: [Script], track: Track, speed: Speed) -> Text {
+  var lines = "", position = 0, time = 0, lamp = 0
+  for index, script in scripts {
+    if index > 0 {
+      lines.add("  {clock(time)}      cassette {index + 1} starts\n")
+    }
+
+    for run in plain_tape.record(script)[Int(track)].chunks_by(content => content) {
+      from = clock(time)
+      position += run.size
+      while time * speed / 100 < position { time += 1 }
+      match run[0] {
+        :passage(at) => {
+          keyword = samples.keyword(script.steps[at].kind).pad_end(5)
+          lines.add("  {from}  [{track.letter}] {keyword} {script.steps[at].words}\n")
+        }
+        :pause(_) => {
+          lamp += 1
+          lines.add("  {from}      lamp {lamp} lights\n  {clock(time)}      lamp goes out\n")
+        }
+        :leader | :guard_gap | :padding => {}
+      }
+    }
+  }
+
+  "{lines}  {clock(time)}      motor stops\n"
+}
+
 test "the lamp, the passages and the motor keep the time of a plainly recorded tape" (
   sketch: Sketch,
   speed: Speed,
 ) {
-  script = sketch.script()
-  var expected = "P, with the motor at {speed}%\n", position = 0, time = 0
-  for run in plain_tape.record(script)[0].chunks_by(content => content) {
-    from = clock(time)
-    position += run.size
-    while time * speed / 100 < position { time += 1 }
-    expected.add(match run[0] {
-      :passage(at) => "  {from}  [A] {samples.keyword(script.steps[at].kind).pad_end(5)} p{at}\n"
-      :pause(lamp) => "  {from}      lamp {lamp} lights\n  {clock(time)}      lamp goes out\n"
-      :leader | :guard_gap | :padding => ""
-    })
-  }
-
-  expected.add("  {clock(time)}      motor stops\n")
-  expect transcript_of(sketch, "pupil P\nmotor {speed}%") == expected
+  expect transcript_of(sketch, "pupil P\nmotor {speed}%")
+    == "P, with the motor at {speed}%\n{plain_transcript([sketch.script()], :a, speed)}"
 }
 
 test "plainly recorded cassettes play end to end on one clock" (
@@ -130,28 +146,9 @@ test "plainly recorded cassettes play end to end on one clock" (
   tolerance = Tolerance { ..quiz.script.tolerance, switch_time: 0 }
   quiz.script = Script(quiz.script.steps, tolerance, quiz.script.leader)
   all = cassettes.record(quiz) catch _ { return }
-  var expected = "P, with the motor at {speed}%\n  0:00.000      presses {track.letter}\n"
-  var position = 0, time = 0, lamp = 0
-  for index, cassette in all {
-    if index > 0 {
-      expected.add("{clock(time).pad_start(10)}      cassette {index + 1} starts\n")
-    }
+  top = "P, with the motor at {speed}%\n  0:00.000      presses {track.letter}\n"
+  expected = top + plain_transcript(all.map(cassette => cassette.tape.script), track, speed)
 
-    script = cassette.tape.script
-    for run in plain_tape.record(script)[Int(track)].chunks_by(content => content) {
-      from = clock(time)
-      position += run.size
-      while time * speed / 100 < position { time += 1 }
-      if run[0] is :pause(_) { lamp += 1 }
-      expected.add(match run[0] {
-        :passage(at) => "  {from}  [{track.letter}] {script.steps[at].caption()}\n"
-        :pause(_) => "  {from}      lamp {lamp} lights\n  {clock(time)}      lamp goes out\n"
-        :leader | :guard_gap | :padding => ""
-      })
-    }
-  }
-
-  expected.add("  {clock(time)}      motor stops\n")
   playback = end_to_end(all) else panic("these cassettes are short")
   pupil = pupils_file.parse("pupil P\nmotor {speed}%\npress {track.letter} at 0", [])[0]
   expect write(playback, pupil) == expected
