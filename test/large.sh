@@ -2,17 +2,9 @@
 # Runs 100,000 questions, far more than a cassette holds, through each command of $PROGRAM.
 set -eu
 
-awk 'BEGIN {
-  print "fastest 100%" > "quiz"
-  print "pupil Amina" > "pupils"
-  for (n = 1; n <= 100000; n++) {
-    print "ask 3 Question " n "?\npause 4\nreply A 5 Right.\nreply BCD 1 Wrong." > "quiz"
-    print "say 2 Listen.\nhint BCD 4 Here is why." > "quiz"
-    print "press " substr("ABCD", n % 4 + 1, 1) " 3.999 after lamp " n > "pupils"
-  }
-}'
+awk -f "$(dirname "$0")/questions.awk"
+{ echo 'fastest 100%'; cat questions; } > quiz
 
-# Each question takes 3 + 4 + 0.1 + 7 seconds.
 "$PROGRAM" cues quiz > out
 tail -n 1 out | grep -qxF 'The tape plays for 23500:00.000, and is 67151.25 m long.'
 test "$(grep -cxF '23499:48.900 23499:52.900  (answer pause, lamp 100000)' out)" = 4

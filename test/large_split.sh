@@ -2,14 +2,7 @@
 # Runs each command of $PROGRAM on 100,000 questions, over two cassettes, thousands, and one each.
 set -eu
 
-awk 'BEGIN {
-  print "pupil Amina" > "pupils"
-  for (n = 1; n <= 100000; n++) {
-    print "ask 3 Question " n "?\npause 4\nreply A 5 Right.\nreply BCD 1 Wrong." > "questions"
-    print "say 2 Listen.\nhint BCD 4 Here is why." > "questions"
-    print "press " substr("ABCD", n % 4 + 1, 1) " 3.999 after lamp " n > "pupils"
-  }
-}'
+awk -f "$(dirname "$0")/questions.awk"
 
 # Each question takes 14.1 seconds. The arguments are the lengths of a cassette and of its closing,
 # how many cassettes that takes, what is on the last, and any leader.
