@@ -10,6 +10,9 @@ pub data Playback { tape: Tape, swaps: List<Millis> = [] }
 pub fn end_to_end(take cassettes: List<Cassette>) -> Playback? {
   claim if result is some(joined) { joined.joins(old cassettes) }
   claim if result is some(joined) { joined.has_blank_leaders(old cassettes) }
+  claim if result is some(joined) {
+    joined.tape.script.tolerance == (old cassettes)[0].tape.script.tolerance
+  }
 
   var playback = Playback { tape: cassettes.remove(0).tape }
   for at, cassette in take cassettes {
