@@ -1,0 +1,2 @@
+pupil Amina
+press B 2 after lamp 1
