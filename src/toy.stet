@@ -35,12 +35,14 @@ pub fn play(tape: Tape, motor: Motor, presses: Presses) -> List<Heard> {
   var heard = List<Heard>()
   all = stretches(tape, motor, presses)
   for done, stretch in all {
+    // Every passage that lies within a stretch that's been played has been heard whole.
     invariant every earlier in 0..done { has_all_within(tape, all[earlier], heard) }
     invariant are_on_tape(tape, heard) and are_chosen(tape, motor, presses, heard)
 
-    // `listen` needs these two, so that only the last part can run into the next stretch.
+    // `listen` needs what's been heard to be over, and in order, so that only the last part can run
+    // into the next stretch.
     invariant every later in done..all.size { ends_by(heard, all[later].from) }
-    invariant is_in_order(heard) and is_never_split(heard)
+    invariant is_in_order(heard) and is_never_split(heard)  // `listen` keeps both of these.
 
     listen(tape, motor, stretch, edit heard)
   }
