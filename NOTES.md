@@ -59,4 +59,5 @@ README.md has most of the rules that a user would notice. These are the rest.
   has stopped is listed, and does nothing.
 - A pause is silent on all four tracks, and only then is the lamp lit. So a second try is a pause
   for everybody.
-- A motor above `fastest` gets no warning, though it shortens the thinking time and can clip a reply.
+- A motor above `fastest` gets no warning, though it shortens the thinking time and can clip a
+  reply.
